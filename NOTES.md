@@ -1,0 +1,16 @@
+# Notes
+
+## Open questions
+- SPEC.md gives everyone in an odd field one bye per cycle, and leaves fields of fewer than two to
+  the builder. A lone participant gets no rounds here, and so no bye, because rounds without
+  pairings would be work that produces nothing.
+
+## Rules that must always hold
+1. I meet everyone else exactly once in each cycle, and never myself.
+2. I'm in every round exactly once: in one pairing, or on the bye.
+3. In an odd field I have one bye in each cycle. In an even field I have none.
+4. We take the same side twice running as rarely as possible: never in an odd field, skipping over
+   byes, and n - 2 times per cycle between all of us in an even field of n. A new cycle adds none.
+5. Each further cycle is the one before it, backwards and with sides swapped.
+6. My own schedule says the same as the rounds do.
+7. The work is proportional to what I asked for.
