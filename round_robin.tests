@@ -1,0 +1,87 @@
+// Writes a round as "AB CD (E)", where A and C are at home and E has the bye.
+fn written(round: Round<Char>) -> Text {
+  pairings = round.pairings.map(pairing => "{pairing.home}{pairing.away}").join(" ")
+  if round.bye is some(resting) { "{pairings} ({resting})" } else { pairings }
+}
+
+fn fixtures(letters: Str) -> List<Text> { rounds(letters.char_list()).map(written) }
+
+expect fixtures("AB") == ["AB"]
+expect fixtures("ABC") == ["BC (A)", "CA (B)", "AB (C)"]
+expect fixtures("ABCD") == ["AD BC", "DB CA", "CD AB"]
+
+test "fewer than two participants have no rounds" { expect fixtures(each("", "A")).is_empty() }
+
+test "equal participants are still separate participants" {
+  expect fixtures("AAB") == ["AB (A)", "BA (A)", "AA (B)"]
+}
+
+unique type Mentor { badge: Int }
+
+test "participants needn't be copyable" {
+  mentors = [Mentor { badge: 7 }, Mentor { badge: 9 }]
+  expect rounds(mentors)[0].pairings[0].away.badge == 9
+}
+
+// The tests below check SPEC.md's rules on the rounds themselves, for fields of the numbers 0..n.
+
+const largest_field = 33
+
+fn numbered(size: Size) -> List<Int> { List.filled_by(size, position => position) }
+
+test "every pair meets exactly once" {
+  size = each(2..=largest_field)
+  players = numbered(size)
+  var met = Set<(Int, Int)>()
+  for round in rounds(players) {
+    for pairing in round.pairings {
+      pair = (min(pairing.home, pairing.away), max(pairing.home, pairing.away))
+      expect pair.0 != pair.1 and not met.has(pair)
+      met.add(pair)
+    }
+  }
+
+  expect met.size == size * (size - 1) / 2
+}
+
+test "everyone is in each round exactly once" {
+  players = numbered(each(2..=largest_field))
+  for round in rounds(players) {
+    var present = List<Int>()
+    for pairing in round.pairings { present.extend([pairing.home, pairing.away]) }
+    if round.bye is some(resting) { present.push(resting) }
+    expect present.sorted() == players
+  }
+}
+
+test "an odd field gives everyone one bye, and an even field none" {
+  players = numbered(each(2..=largest_field))
+  var byes = List<Int>()
+  for round in rounds(players) {
+    if round.bye is some(resting) { byes.push(resting) }
+  }
+
+  expect byes.sorted() == if players.size % 2 == 1 { players } else { [] }
+}
+
+// Lists a participant each time that it takes the same side as in its previous meeting.
+fn repeaters(schedule: [Round<Int>]) -> List<Int> {
+  var was_home = Map<Int, Bool>(), found = List<Int>()
+  for round in schedule {
+    for pairing in round.pairings {
+      if was_home.get(pairing.home) == true { found.push(pairing.home) }
+      if was_home.get(pairing.away) == false { found.push(pairing.away) }
+      was_home[pairing.home] = true
+      was_home[pairing.away] = false
+    }
+  }
+
+  found
+}
+
+test "a side is repeated as rarely as possible, and by nobody twice" {
+  size = each(2..=largest_field)
+  found = repeaters(rounds(numbered(size)))
+  expect found.size == if size % 2 == 1 { 0 } else { size - 2 }
+  expect Set.of(found).size == found.size
+}
