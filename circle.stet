@@ -11,42 +11,56 @@ pub type FieldSize = Size where it >= 2
 // The positions of two participants who meet.
 pub data Pair { home: Size, away: Size }
 
+// All that decides the pairs of one round.
+pub type Stage { field: FieldSize, step: Size, is_swapped: Bool } where step < cycle_length(field)
+
 // Each seat on the circle is the odd one out once, so this is also the number of seats.
 pub fn cycle_length(field: FieldSize) -> Size {
   if field % 2 == 1 { field } else { field - 1 }
 }
 
-pub fn bye(field: FieldSize, step: Size) -> Size? {
-  if field % 2 == 1 { step } else { none }
+// Returns the stage of a round, given its index in the whole schedule. Every second cycle takes the
+// steps backwards with sides swapped, so nobody repeats a side where two cycles meet.
+pub fn stage(field: FieldSize, index: Size) -> Stage {
+  length = cycle_length(field)
+  offset = index % length
+  is_replay = index / length % 2 == 1
+  Stage { field, step: if is_replay { length - 1 - offset } else { offset }, is_swapped: is_replay }
 }
 
-// Returns one of a step's `field / 2` pairs.
-pub fn pair(field: FieldSize, step: Size, slot: Size) -> Pair {
-  require step < cycle_length(field), slot < field / 2
+pub fn Stage.bye(self) -> Size? {
+  if @field % 2 == 1 { @step } else { none }
+}
+
+// Returns one of the round's `field / 2` pairs.
+pub fn Stage.pair(self, slot: Size) -> Pair {
+  require slot < @field / 2
 
   // Only an even field has a pair at distance 0, where the center stands in for the second seat.
-  distance = slot + field % 2
+  distance = slot + @field % 2
   if distance == 0 {
-    center = field - 1
-    return facing(step, center, is_home: step % 2 == 0)
+    center = @field - 1
+    return @facing(@step, center, hosts_first: @step % 2 == 0)
   }
 
   // A seat's distance changes by one at each step, so this makes its sides alternate.
-  seats = cycle_length(field)
-  facing(seat(seats, step + distance), seat(seats, step - distance), is_home: distance % 2 == 1)
+  @facing(@seat(distance), @seat(-distance), hosts_first: distance % 2 == 1)
 }
 
-fn facing(position: Size, opponent: Size, is_home: Bool) -> Pair {
-  if is_home {
+// `hosts_first` says whether `position` is at home when the two meet in the first cycle.
+fn Stage.facing(self, position: Size, opponent: Size, hosts_first: Bool) -> Pair {
+  if hosts_first != @is_swapped {
     Pair { home: position, away: opponent }
   } else {
     Pair { home: opponent, away: position }
   }
 }
 
-// Brings a number that's less than one lap out back onto the circle, without a division.
-fn seat(seats: Size, number: Int) -> Size {
-  require -seats <= number < 2 * seats
+// Returns the seat that's `distance` further around the circle than the odd one out.
+fn Stage.seat(self, distance: Int) -> Size {
+  require distance.abs() < cycle_length(@field)
 
+  seats = cycle_length(@field)
+  number = @step + distance
   if number < 0 { number + seats } else if number >= seats { number - seats } else { number }
 }

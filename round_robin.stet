@@ -6,7 +6,7 @@
 
 pub module
 
-import ./circle { FieldSize }
+import ./circle
 
 // Two participants who meet. The sides can stand for anything, such as who speaks first.
 pub data Pairing<T> { home: read T, away: read T }
@@ -14,26 +14,46 @@ pub data Pairing<T> { home: read T, away: read T }
 // Every participant is either in one of the pairings or has the bye. Only an odd field has byes.
 pub data Round<T> { pairings: List<Pairing<T>>, bye: read T? }
 
-// Returns the rounds of one cycle. Fewer than two participants have no rounds.
-pub fn rounds<T>(participants: [T]) -> List<Round<T>> {
-  field = FieldSize.of(participants.size) else return []
-  List.filled_by(circle.cycle_length(field), step => build_round(participants, step))
+// The schedule has more rounds than a list can hold, which is 2^48.
+pub data TooManyRounds { cycles: Size, rounds_per_cycle: Size }
+
+TooManyRounds is Shown {
+  fn text(self) -> Text {
+    "{@cycles} cycles of {@rounds_per_cycle} rounds are more than a list can hold"
+  }
 }
 
-fn build_round<T>(participants: [T], step: Size) -> Round<T> {
-  require participants.size >= 2, step < circle.cycle_length(participants.size)
+// Returns every round in order. Each cycle after the first replays the one before it backwards,
+// with sides swapped. Fewer than two participants have no rounds.
+pub fn rounds<T>(participants: [T], cycles: Size = 1) -> List<Round<T>> fails TooManyRounds {
+  List.filled_by(round_count(participants.size, cycles), index => build_round(participants, index))
+}
 
-  field = participants.size
-  pairings = List.filled_by(field / 2, slot => {
-    pair = circle.pair(field, step, slot)
+// Returns the round at `index` in `rounds`, without working out the others. A round is the same
+// however many cycles follow it, so any index will do. Returns none for fewer than two
+// participants.
+pub fn round_at<T>(participants: [T], index: Size) -> Round<T>? {
+  if participants.size < 2 { none } else { build_round(participants, index) }
+}
+
+pub fn rounds_per_cycle(participant_count: Size) -> Size {
+  if participant_count < 2 { 0 } else { circle.cycle_length(participant_count) }
+}
+
+fn round_count(participant_count: Size, cycles: Size) -> Size fails TooManyRounds {
+  length = rounds_per_cycle(participant_count)
+  if length.checked_mul(cycles) is some(count) and count <= Size.max_items() { return count }
+  fail TooManyRounds { cycles, rounds_per_cycle: length }
+}
+
+fn build_round<T>(participants: [T], index: Size) -> Round<T> {
+  require participants.size >= 2
+
+  stage = circle.stage(participants.size, index)
+  pairings = List.filled_by(participants.size / 2, slot => {
+    pair = stage.pair(slot)
     Pairing { home: participants[pair.home], away: participants[pair.away] }
   })
 
-  bye: read T? = if circle.bye(field, step) is some(position) {
-    participants[position]
-  } else {
-    none
-  }
-
-  Round { pairings, bye }
+  Round { pairings, bye: if stage.bye() is some(position) { participants[position] } else { none } }
 }

@@ -4,7 +4,9 @@ fn written(round: Round<Char>) -> Text {
   if round.bye is some(resting) { "{pairings} ({resting})" } else { pairings }
 }
 
-fn fixtures(letters: Str) -> List<Text> { rounds(letters.char_list()).map(written) }
+fn fixtures(letters: Str, cycles: Size = 1) -> List<Text> {
+  rounds(letters.char_list(), cycles).map(written)
+}
 
 expect fixtures("AB") == ["AB"]
 expect fixtures("ABC") == ["BC (A)", "CA (B)", "AB (C)"]
@@ -29,11 +31,17 @@ const largest_field = 33
 
 fn numbered(size: Size) -> List<Int> { List.filled_by(size, position => position) }
 
-test "every pair meets exactly once" {
+// Returns the last of `number` cycles.
+fn cycle(players: [Int], number: Size) -> List<Round<Int>> {
+  var schedule = rounds(players, cycles: number)
+  schedule.split_off(schedule.size - rounds_per_cycle(players.size))
+}
+
+test "every pair meets exactly once per cycle" {
   size = each(2..=largest_field)
   players = numbered(size)
   var met = Set<(Int, Int)>()
-  for round in rounds(players) {
+  for round in cycle(players, each(1..=3)) {
     for pairing in round.pairings {
       pair = (min(pairing.home, pairing.away), max(pairing.home, pairing.away))
       expect pair.0 != pair.1 and not met.has(pair)
@@ -46,7 +54,7 @@ test "every pair meets exactly once" {
 
 test "everyone is in each round exactly once" {
   players = numbered(each(2..=largest_field))
-  for round in rounds(players) {
+  for round in cycle(players, each(1..=3)) {
     var present = List<Int>()
     for pairing in round.pairings { present.extend([pairing.home, pairing.away]) }
     if round.bye is some(resting) { present.push(resting) }
@@ -54,10 +62,10 @@ test "everyone is in each round exactly once" {
   }
 }
 
-test "an odd field gives everyone one bye, and an even field none" {
+test "an odd field gives everyone one bye per cycle, and an even field none" {
   players = numbered(each(2..=largest_field))
   var byes = List<Int>()
-  for round in rounds(players) {
+  for round in cycle(players, each(1..=3)) {
     if round.bye is some(resting) { byes.push(resting) }
   }
 
@@ -79,9 +87,30 @@ fn repeaters(schedule: [Round<Int>]) -> List<Int> {
   found
 }
 
-test "a side is repeated as rarely as possible, and by nobody twice" {
+test "a side is repeated as rarely as possible, and new cycles keep that minimum" {
   size = each(2..=largest_field)
-  found = repeaters(rounds(numbered(size)))
-  expect found.size == if size % 2 == 1 { 0 } else { size - 2 }
+  cycles = each(1..=4)
+  found = repeaters(rounds(numbered(size), cycles))
+  expect found.size == if size % 2 == 1 { 0 } else { cycles * (size - 2) }
+}
+
+test "nobody repeats a side twice in a cycle" {
+  found = repeaters(cycle(numbered(each(2..=largest_field)), each(1..=3)))
   expect Set.of(found).size == found.size
+}
+
+test "each further cycle replays the previous one backwards with sides swapped" {
+  players = numbered(each(2..=largest_field))
+  number = each(1..=3)
+  replayed = cycle(players, number).reversed().map(round => Round {
+    pairings: round.pairings.map(pairing => Pairing { home: pairing.away, away: pairing.home }),
+    bye: round.bye,
+  })
+
+  expect cycle(players, number + 1) == replayed
+}
+
+test "a round is the same alone as in the whole schedule" {
+  players = numbered(each(2..=largest_field))
+  for index, round in rounds(players, cycles: 3) { expect round_at(players, index) == round }
 }
