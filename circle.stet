@@ -47,6 +47,23 @@ pub fn Stage.pair(self, slot: Size) -> Pair {
   @facing(@seat(distance), @seat(-distance), hosts_first: distance % 2 == 1)
 }
 
+// Returns the pair that a participant is in, or none for its bye, without a search of the round.
+pub fn Stage.pair_with(self, position: Size) -> Pair? {
+  require position < @field
+
+  if @bye() == position { return none }
+  @pair(@slot_of(position))
+}
+
+fn Stage.slot_of(self, position: Size) -> Size {
+  require position < @field, @bye() != position
+
+  seats = cycle_length(@field)
+  if position == seats { return 0 }  // This is the center.
+  gap = (position - @step).abs()
+  min(gap, seats - gap) - @field % 2
+}
+
 // `hosts_first` says whether `position` is at home when the two meet in the first cycle.
 fn Stage.facing(self, position: Size, opponent: Size, hosts_first: Bool) -> Pair {
   if hosts_first != @is_swapped {

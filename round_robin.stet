@@ -14,6 +14,9 @@ pub data Pairing<T> { home: read T, away: read T }
 // Every participant is either in one of the pairings or has the bye. Only an odd field has byes.
 pub data Round<T> { pairings: List<Pairing<T>>, bye: read T? }
 
+// What one participant does in a round: the side that it takes and who it meets, or its bye.
+pub type Turn<T> = home(read T) | away(read T) | bye
+
 // The schedule has more rounds than a list can hold, which is 2^48.
 pub data TooManyRounds { cycles: Size, rounds_per_cycle: Size }
 
@@ -36,6 +39,18 @@ pub fn round_at<T>(participants: [T], index: Size) -> Round<T>? {
   if participants.size < 2 { none } else { build_round(participants, index) }
 }
 
+// Returns the schedule of the participant at `position`, with one turn for each round in `rounds`.
+// It doesn't work out anyone else's pairings.
+pub fn turns<T>(participants: [T], position: Size, cycles: Size = 1) -> List<Turn<T>>
+    fails TooManyRounds {
+  require position < participants.size
+
+  List.filled_by(
+    round_count(participants.size, cycles),
+    index => build_turn(participants, position, index),
+  )
+}
+
 pub fn rounds_per_cycle(participant_count: Size) -> Size {
   if participant_count < 2 { 0 } else { circle.cycle_length(participant_count) }
 }
@@ -56,4 +71,15 @@ fn build_round<T>(participants: [T], index: Size) -> Round<T> {
   })
 
   Round { pairings, bye: if stage.bye() is some(position) { participants[position] } else { none } }
+}
+
+fn build_turn<T>(participants: [T], position: Size, index: Size) -> Turn<T> {
+  require participants.size >= 2, position < participants.size
+
+  pair = circle.stage(participants.size, index).pair_with(position) else return :bye
+  if pair.home == position {
+    :home(participants[pair.away])
+  } else {
+    :away(participants[pair.home])
+  }
 }

@@ -23,6 +23,7 @@ unique type Mentor { badge: Int }
 test "participants needn't be copyable" {
   mentors = [Mentor { badge: 7 }, Mentor { badge: 9 }]
   expect rounds(mentors)[0].pairings[0].away.badge == 9
+  expect turns(mentors, 1)[0] is :away(host) and host.badge == 7
 }
 
 // The tests below check SPEC.md's rules on the rounds themselves, for fields of the numbers 0..n.
@@ -113,4 +114,22 @@ test "each further cycle replays the previous one backwards with sides swapped" 
 test "a round is the same alone as in the whole schedule" {
   players = numbered(each(2..=largest_field))
   for index, round in rounds(players, cycles: 3) { expect round_at(players, index) == round }
+}
+
+fn turn_by_search(round: Round<Int>, player: Int) -> Turn<Int> {
+  for pairing in round.pairings {
+    if pairing.home == player { return :home(pairing.away) }
+    if pairing.away == player { return :away(pairing.home) }
+  }
+
+  :bye
+}
+
+test "a participant's own schedule agrees with the rounds" {
+  players = numbered(each(2..=largest_field))
+  schedule = rounds(players, cycles: 3)
+  for position, player in players {
+    expect turns(players, position, cycles: 3)
+      == schedule.map(round => turn_by_search(round, player))
+  }
 }
