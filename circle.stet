@@ -75,7 +75,7 @@ fn Stage.facing(self, position: Size, opponent: Size, hosts_first: Bool) -> Pair
 
 // Returns the seat that's `distance` further around the circle than the odd one out.
 fn Stage.seat(self, distance: Int) -> Size {
-  require distance.abs() < cycle_length(@field)
+  require -cycle_length(@field) < distance < cycle_length(@field)
 
   seats = cycle_length(@field)
   number = @step + distance

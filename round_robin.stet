@@ -6,6 +6,9 @@
 
 pub module
 
+must not panic
+
+import cost
 import ./circle
 
 // Two participants who meet. The sides can stand for anything, such as who speaks first.
@@ -29,6 +32,16 @@ TooManyRounds is Shown {
 // Returns every round in order. Each cycle after the first replays the one before it backwards,
 // with sides swapped. Fewer than two participants have no rounds.
 pub fn rounds<T>(participants: [T], cycles: Size = 1) -> List<Round<T>> fails TooManyRounds {
+  spec count = cycles * rounds_per_cycle(participants.size)
+
+  claim fails == (count > Size.max_items())
+  claim if succeeds { result.size == count }
+  claim if succeeds {
+    every index, round in result { identical(round_at(participants, index), some(round)) }
+  }
+
+  claim cost.steps() <= 4 * count * (participants.size / 2) + 4
+
   List.filled_by(round_count(participants.size, cycles), index => build_round(participants, index))
 }
 
@@ -36,6 +49,9 @@ pub fn rounds<T>(participants: [T], cycles: Size = 1) -> List<Round<T>> fails To
 // however many cycles follow it, so any index will do. Returns none for fewer than two
 // participants.
 pub fn round_at<T>(participants: [T], index: Size) -> Round<T>? {
+  claim (result is none) == (participants.size < 2)
+  claim cost.steps() <= 4 * (participants.size / 2) + 4
+
   if participants.size < 2 { none } else { build_round(participants, index) }
 }
 
@@ -45,6 +61,12 @@ pub fn turns<T>(participants: [T], position: Size, cycles: Size = 1) -> List<Tur
     fails TooManyRounds {
   require position < participants.size
 
+  spec count = cycles * rounds_per_cycle(participants.size)
+
+  claim fails == (count > Size.max_items())
+  claim if succeeds { result.size == count }
+  claim cost.steps() <= 4 * count + 4
+
   List.filled_by(
     round_count(participants.size, cycles),
     index => build_turn(participants, position, index),
@@ -52,6 +74,10 @@ pub fn turns<T>(participants: [T], position: Size, cycles: Size = 1) -> List<Tur
 }
 
 pub fn rounds_per_cycle(participant_count: Size) -> Size {
+  // With n - 1 others to meet, and a bye in an odd field, no cycle could be shorter.
+  claim result
+    == if participant_count < 2 { 0 } else { participant_count - 1 + participant_count % 2 }
+
   if participant_count < 2 { 0 } else { circle.cycle_length(participant_count) }
 }
 
