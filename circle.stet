@@ -12,7 +12,7 @@ pub type FieldSize = Size where it >= 2
 pub data Pair { home: Size, away: Size }
 
 // All that decides the pairs of one round.
-pub type Stage { field: FieldSize, step: Size, is_swapped: Bool } where step < cycle_length(field)
+pub data Stage { field: FieldSize, step: Size, is_swapped: Bool } where step < cycle_length(field)
 
 // Each seat on the circle is the odd one out once, so this is also the number of seats.
 pub fn cycle_length(field: FieldSize) -> Size {

@@ -1,0 +1,86 @@
+// SPEC.md's rules, stated about what the package returns. This file is only here for its proofs,
+// and the lemmas behind them are in proofs/.
+//
+// The players are the numbers 0..n, so that a claim can tell who is who.
+part proofs/rounds
+
+import ./circle { Stage }
+import ./round_robin { Pairing, Round, Turn, rounds, rounds_per_cycle, turns }
+
+spec fn is_numbered(players: [Int]) -> Bool {
+  2 <= players.size <= Size.max_items() and every position, player in players { player == position }
+}
+
+spec fn appearances(round: Round<Int>, player: Int) -> Int {
+  round.pairings.count(pairing => pairing.home == player)
+    + round.pairings.count(pairing => pairing.away == player)
+    + Int(round.bye == player)
+}
+
+spec fn hosts(round: Round<Int>, home: Int, away: Int) -> Bool {
+  any pairing in round.pairings { pairing.home == home and pairing.away == away }
+}
+
+spec fn meet(round: Round<Int>, a: Int, b: Int) -> Bool { hosts(round, a, b) or hosts(round, b, a) }
+
+// The rounds of one cycle, where the first cycle is 0.
+spec fn rounds_in(schedule: [Round<Int>], size: Size, cycle: Size) -> [Round<Int>] {
+  start = cycle * rounds_per_cycle(size)
+  end = start + rounds_per_cycle(size)
+  if end <= schedule.size { schedule[start..end] } else { [] }
+}
+
+pub proof fn everyone_is_in_each_round_once(
+  players: [Int],
+  cycles: Size,
+  index: Size,
+  player: Size,
+) {
+  require is_numbered(players), player < players.size
+
+  claim if rounds(players, cycles) returns schedule and index < schedule.size {
+    appearances(schedule[index], player) == 1
+  }
+
+  if rounds(players, cycles) returns schedule and index < schedule.size {
+    rounds_follow_the_circle(players, cycles)
+    appears_once(schedule[index], circle.stage(players.size, index), player)
+  }
+}
+
+pub proof fn every_pair_meets_once_per_cycle(
+  players: [Int],
+  cycles: Size,
+  cycle: Size,
+  a: Size,
+  b: Size,
+) {
+  require is_numbered(players), cycle < cycles, a < b < players.size
+
+  claim if rounds(players, cycles) returns schedule {
+    rounds_in(schedule, players.size, cycle).count(round => meet(round, a, b)) == 1
+  }
+
+  if rounds(players, cycles) returns schedule {
+    rounds_follow_the_circle(players, cycles)
+    meets_once(schedule, players.size, cycles, cycle, a, b)
+  }
+}
+
+pub proof fn only_an_odd_field_has_one_bye_each(
+  players: [Int],
+  cycles: Size,
+  cycle: Size,
+  player: Size,
+) {
+  require is_numbered(players), cycle < cycles, player < players.size
+
+  claim if rounds(players, cycles) returns schedule {
+    rounds_in(schedule, players.size, cycle).count(round => round.bye == player) == players.size % 2
+  }
+
+  if rounds(players, cycles) returns schedule {
+    rounds_follow_the_circle(players, cycles)
+    rests_once(schedule, players.size, cycles, cycle, player)
+  }
+}
