@@ -2,7 +2,7 @@
 // and the lemmas behind them are in proofs/.
 //
 // The players are the numbers 0..n, so that a claim can tell who is who.
-part proofs/rounds
+part proofs/rounds, proofs/sides
 
 import ./circle { Stage }
 import ./round_robin { Pairing, Round, Turn, rounds, rounds_per_cycle, turns }
@@ -82,5 +82,82 @@ pub proof fn only_an_odd_field_has_one_bye_each(
   if rounds(players, cycles) returns schedule {
     rounds_follow_the_circle(players, cycles)
     rests_once(schedule, players.size, cycles, cycle, player)
+  }
+}
+
+spec fn is_home(round: Round<Int>, player: Int) -> Bool {
+  any pairing in round.pairings { pairing.home == player }
+}
+
+// Counts the rounds in which a player takes the same side as in the round before.
+spec fn repeats(played: [Round<Int>], player: Int) -> Int {
+  range_list(1, played.size).count(index => repeats_at(played, index, player))
+}
+
+spec fn repeats_at(played: [Round<Int>], index: Int, player: Int) -> Bool {
+  0 < index < played.size and is_home(played[index - 1], player) == is_home(played[index], player)
+}
+
+// This holds from one cycle into the next too.
+pub proof fn an_odd_field_always_alternates(
+  players: [Int],
+  cycles: Size,
+  player: Size,
+  earlier: Size,
+  later: Size,
+) {
+  require is_numbered(players), players.size % 2 == 1, player < players.size, earlier < later
+
+  claim if rounds(players, cycles) returns schedule and later < schedule.size {
+    are_consecutive_meetings = every index in earlier..=later {
+      (schedule[index].bye == player) == (earlier < index < later)
+    }
+
+    if are_consecutive_meetings {
+      is_home(schedule[earlier], player) != is_home(schedule[later], player)
+    }
+  }
+
+  if rounds(players, cycles) returns schedule and later < schedule.size {
+    rounds_follow_the_circle(players, cycles)
+    next_side(schedule, players.size, cycles, earlier, player)
+    next_side(schedule, players.size, cycles, later - 1, player)
+  }
+}
+
+pub proof fn an_even_field_repeats_the_fewest_sides(players: [Int], cycles: Size, cycle: Size) {
+  require is_numbered(players), players.size % 2 == 0, cycle < cycles
+
+  claim if rounds(players, cycles) returns schedule {
+    played = rounds_in(schedule, players.size, cycle)
+    range_list(0, players.size).sum(player => repeats(played, player)) == players.size - 2
+  }
+
+  // Nobody bears more than their share.
+  claim if rounds(players, cycles) returns schedule {
+    every player in 0..players.size {
+      repeats(rounds_in(schedule, players.size, cycle), player) <= 1
+    }
+  }
+
+  if rounds(players, cycles) returns schedule {
+    rounds_follow_the_circle(players, cycles)
+    whole_cycle(schedule, players.size, cycles, cycle)
+    repeats_of_field(rounds_in(schedule, players.size, cycle), players.size, cycle)
+  }
+}
+
+pub proof fn a_new_cycle_repeats_no_side(players: [Int], cycles: Size, cycle: Size, player: Size) {
+  require is_numbered(players), players.size % 2 == 0, 0 < cycle < cycles, player < players.size
+
+  spec start = cycle * rounds_per_cycle(players.size)
+
+  claim if rounds(players, cycles) returns schedule {
+    is_home(schedule[start - 1], player) != is_home(schedule[start], player)
+  }
+
+  if rounds(players, cycles) returns schedule {
+    rounds_follow_the_circle(players, cycles)
+    sides_swap_between_cycles(schedule, players.size, cycles, cycle, player)
   }
 }
