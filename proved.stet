@@ -5,7 +5,7 @@
 part proofs/rounds, proofs/sides
 
 import ./circle { Stage }
-import ./round_robin { Pairing, Round, Turn, rounds, rounds_per_cycle, turns }
+import ./round_robin { Round, round_at, rounds, rounds_per_cycle, turns }
 
 spec fn is_numbered(players: [Int]) -> Bool {
   2 <= players.size <= Size.max_items() and every position, player in players { player == position }
@@ -159,5 +159,90 @@ pub proof fn a_new_cycle_repeats_no_side(players: [Int], cycles: Size, cycle: Si
   if rounds(players, cycles) returns schedule {
     rounds_follow_the_circle(players, cycles)
     sides_swap_between_cycles(schedule, players.size, cycles, cycle, player)
+  }
+}
+
+pub proof fn each_cycle_replays_the_last_backwards(
+  players: [Int],
+  cycles: Size,
+  cycle: Size,
+  offset: Size,
+) {
+  require is_numbered(players), 0 < cycle < cycles, offset < rounds_per_cycle(players.size)
+
+  spec start = cycle * rounds_per_cycle(players.size)
+
+  claim if rounds(players, cycles) returns schedule {
+    is_swapped(schedule[start + offset], schedule[start - 1 - offset])
+  }
+
+  if rounds(players, cycles) returns schedule {
+    rounds_follow_the_circle(players, cycles)
+    round_in_cycle(schedule, players.size, cycles, cycle, offset)
+    round_in_cycle(schedule, players.size, cycles, cycle - 1, seats(players.size) - 1 - offset)
+  }
+}
+
+spec fn is_swapped(replay: Round<Int>, original: Round<Int>) -> Bool {
+  replay.bye == original.bye
+    and replay.pairings.size == original.pairings.size
+    and every slot, pairing in replay.pairings {
+      pairing.home == original.pairings[slot].away and pairing.away == original.pairings[slot].home
+    }
+}
+
+pub proof fn turns_agree_with_rounds(players: [Int], cycles: Size, player: Size, index: Size) {
+  require is_numbered(players), player < players.size
+
+  claim if rounds(players, cycles) returns schedule
+      and turns(players, player, cycles) returns own
+      and index < own.size {
+    match own[index] {
+      :home(other) => hosts(schedule[index], player, other)
+      :away(other) => hosts(schedule[index], other, player)
+      :bye => schedule[index].bye == player
+    }
+  }
+
+  if rounds(players, cycles) returns schedule and index < schedule.size {
+    rounds_follow_the_circle(players, cycles)
+    stage = circle.stage(players.size, index)
+    hosting(schedule[index], stage, player, opponent(stage, player))
+  }
+}
+
+// The last two carry all of the above over to other lists, even ones with equal items.
+
+pub proof fn rounds_depend_only_on_positions(names: [Text], players: [Int], index: Size) {
+  require is_numbered(players), names.size == players.size
+
+  claim if round_at(names, index) returns some(named)
+      and round_at(players, index) returns some(round) {
+    named.pairings.size == round.pairings.size
+      and (every slot, pairing in round.pairings {
+        named.pairings[slot].home == names[pairing.home]
+          and named.pairings[slot].away == names[pairing.away]
+      })
+      and if round.bye is some(player) { named.bye == names[player] } else { named.bye is none }
+  }
+}
+
+pub proof fn turns_depend_only_on_positions(
+  names: [Text],
+  players: [Int],
+  cycles: Size,
+  player: Size,
+  index: Size,
+) {
+  require is_numbered(players), names.size == players.size, player < players.size
+
+  claim if turns(names, player, cycles) returns named
+      and turns(players, player, cycles) returns own
+      and index < own.size {
+    match own[index] {
+      :home(other) => named[index] is :home(name) and name == names[other]
+      :away(other) => named[index] is :away(name) and name == names[other]
+      :bye => named[index] is :bye
+    }
   }
 }
