@@ -43,7 +43,6 @@ pub proof fn everyone_is_in_each_round_once(
   }
 
   if rounds(players, cycles) returns schedule and index < schedule.size {
-    rounds_follow_the_circle(players, cycles)
     appears_once(schedule[index], circle.stage(players.size, index), player)
   }
 }
@@ -62,7 +61,6 @@ pub proof fn every_pair_meets_once_per_cycle(
   }
 
   if rounds(players, cycles) returns schedule {
-    rounds_follow_the_circle(players, cycles)
     meets_once(schedule, players.size, cycles, cycle, a, b)
   }
 }
@@ -80,7 +78,6 @@ pub proof fn only_an_odd_field_has_one_bye_each(
   }
 
   if rounds(players, cycles) returns schedule {
-    rounds_follow_the_circle(players, cycles)
     rests_once(schedule, players.size, cycles, cycle, player)
   }
 }
@@ -141,7 +138,6 @@ pub proof fn an_even_field_repeats_the_fewest_sides(players: [Int], cycles: Size
   }
 
   if rounds(players, cycles) returns schedule {
-    rounds_follow_the_circle(players, cycles)
     whole_cycle(schedule, players.size, cycles, cycle)
     repeats_of_field(rounds_in(schedule, players.size, cycle), players.size, cycle)
   }
@@ -157,7 +153,6 @@ pub proof fn a_new_cycle_repeats_no_side(players: [Int], cycles: Size, cycle: Si
   }
 
   if rounds(players, cycles) returns schedule {
-    rounds_follow_the_circle(players, cycles)
     sides_swap_between_cycles(schedule, players.size, cycles, cycle, player)
   }
 }
@@ -177,7 +172,6 @@ pub proof fn each_cycle_replays_the_last_backwards(
   }
 
   if rounds(players, cycles) returns schedule {
-    rounds_follow_the_circle(players, cycles)
     round_in_cycle(schedule, players.size, cycles, cycle, offset)
     round_in_cycle(schedule, players.size, cycles, cycle - 1, seats(players.size) - 1 - offset)
   }
@@ -202,12 +196,6 @@ pub proof fn turns_agree_with_rounds(players: [Int], cycles: Size, player: Size,
       :away(other) => hosts(schedule[index], other, player)
       :bye => schedule[index].bye == player
     }
-  }
-
-  if rounds(players, cycles) returns schedule and index < schedule.size {
-    rounds_follow_the_circle(players, cycles)
-    stage = circle.stage(players.size, index)
-    hosting(schedule[index], stage, player, opponent(stage, player))
   }
 }
 

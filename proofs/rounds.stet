@@ -63,19 +63,6 @@ proof fn rounds_follow_the_circle(players: [Int], cycles: Size) {
   }
 }
 
-// A player is in just one slot, and on just one side of it.
-proof fn place_in_slot(stage: Stage, player: Size, slot: Size) {
-  require player < stage.field, slot < stage.field / 2
-
-  spec pair = stage.pair(slot)
-  spec is_here = not rests(stage, player) and slot == slot_for(stage, player)
-
-  claim (pair.home == player) == (is_here and has_home_side(stage, player))
-  claim (pair.away == player) == (is_here and not has_home_side(stage, player))
-  claim if pair.home == player { pair.away == opponent(stage, player) }
-  claim if pair.away == player { pair.home == opponent(stage, player) }
-}
-
 proof fn place_in_round(round: Round<Int>, stage: Stage, player: Size) {
   require shows(round, stage), player < stage.field
 
@@ -88,8 +75,6 @@ proof fn place_in_round(round: Round<Int>, stage: Stage, player: Size) {
       and (pairing.away == player) == (slot == own and not has_home_side(stage, player))
       and (pairing.home != player or pairing.away == opponent(stage, player))
       and (pairing.away != player or pairing.home == opponent(stage, player))
-  } by {
-    place_in_slot(stage, player, slot)
   }
 }
 
@@ -106,8 +91,6 @@ proof fn appears_once(round: Round<Int>, stage: Stage, player: Size) {
   claim appearances(round, player) == 1
 
   place_in_round(round, stage, player)
-  count_single(round.pairings, pairing => pairing.home == player, slot_for(stage, player))
-  count_single(round.pairings, pairing => pairing.away == player, slot_for(stage, player))
 }
 
 proof fn hosting(round: Round<Int>, stage: Stage, player: Size, other: Int) {
@@ -148,9 +131,7 @@ proof fn round_in_cycle(
   claim index < schedule.size
   claim shows(schedule[index], stage_in(size, cycle, offset))
 
-  prove index < schedule.size
   prove index / seats(size) == cycle and index % seats(size) == offset
-  prove circle.stage(size, index) == stage_in(size, cycle, offset)
 }
 
 proof fn whole_cycle(schedule: [Round<Int>], size: Size, cycles: Size, cycle: Size) {

@@ -8,7 +8,6 @@ proof fn side_in_round(round: Round<Int>, stage: Stage, player: Size) {
   claim is_home(round, player) == (not rests(stage, player) and has_home_side(stage, player))
 
   hosting(round, stage, player, opponent(stage, player))
-  place_in_round(round, stage, player)
 }
 
 // The circle moves on by a step, or turns back at the end of a cycle.
@@ -25,13 +24,6 @@ proof fn next_stage(size: Size, index: Size) {
   require size >= 2, index < Size.max_items()
 
   claim comes_after(circle.stage(size, index + 1), circle.stage(size, index))
-
-  length = seats(size)
-  if index % length == length - 1 {
-    prove (index + 1) / length == index / length + 1 and (index + 1) % length == 0
-  } else {
-    prove (index + 1) / length == index / length and (index + 1) % length == index % length + 1
-  }
 }
 
 // In an odd field a player goes into a bye from home and comes out of it away, and otherwise
