@@ -32,6 +32,8 @@ const largest_field = 33
 
 fn numbered(size: Size) -> List<Int> { List.filled_by(size, position => position) }
 
+fn unordered(a: Int, b: Int) -> (Int, Int) { (min(a, b), max(a, b)) }
+
 // Returns the last of `number` cycles.
 fn cycle(players: [Int], number: Size) -> List<Round<Int>> {
   var schedule = rounds(players, cycles: number)
@@ -44,7 +46,7 @@ test "every pair meets exactly once per cycle" {
   var met = Set<(Int, Int)>()
   for round in cycle(players, each(1..=3)) {
     for pairing in round.pairings {
-      pair = (min(pairing.home, pairing.away), max(pairing.home, pairing.away))
+      pair = unordered(pairing.home, pairing.away)
       expect pair.0 != pair.1 and not met.has(pair)
       met.add(pair)
     }
@@ -132,4 +134,27 @@ test "a participant's own schedule agrees with the rounds" {
     expect turns(players, position, cycles: 3)
       == schedule.map(round => turn_by_search(round, player))
   }
+}
+
+// The circle method as it's done by hand: two rows face each other, and between rounds everyone
+// moves along by one except the head of the table, who is nobody in an odd field.
+fn pairs_by_hand(size: Size) -> List<Set<(Int, Int)>> {
+  head = if size % 2 == 0 { size - 1 } else { size }
+  var ring = numbered(head), schedule = List<Set<(Int, Int)>>()
+  for _ in 0..head {
+    var pairs = Set<(Int, Int)>()
+    if head < size { pairs.add((ring[0], head)) }
+    for near in 1..=head / 2 { pairs.add(unordered(ring[near], ring[head - near])) }
+    schedule.push(pairs)
+    ring = ring[1..] + [ring[0]]
+  }
+
+  schedule
+}
+
+test "the first cycle is the one that turning the circle by hand gives" {
+  players = numbered(each(2..=largest_field))
+  pairs = rounds(players)
+    .map(round => Set.of(round.pairings.map(game => unordered(game.home, game.away))))
+  expect pairs == pairs_by_hand(players.size)
 }
