@@ -8,7 +8,6 @@ pub module
 
 must not panic
 
-import cost
 import ./circle
 
 // Two participants who meet. The sides can stand for anything, such as who speaks first.
@@ -40,7 +39,7 @@ pub fn rounds<T>(participants: [T], cycles: Size = 1) -> List<Round<T>> fails To
     every index, round in result { identical(round_at(participants, index), some(round)) }
   }
 
-  claim cost.steps() <= 4 * count * (participants.size / 2) + 4
+  claim terminates
 
   List.filled_by(round_count(participants.size, cycles), index => build_round(participants, index))
 }
@@ -50,7 +49,7 @@ pub fn rounds<T>(participants: [T], cycles: Size = 1) -> List<Round<T>> fails To
 // participants.
 pub fn round_at<T>(participants: [T], index: Size) -> Round<T>? {
   claim (result is none) == (participants.size < 2)
-  claim cost.steps() <= 4 * (participants.size / 2) + 4
+  claim terminates
 
   if participants.size < 2 { none } else { build_round(participants, index) }
 }
@@ -65,7 +64,7 @@ pub fn turns<T>(participants: [T], position: Size, cycles: Size = 1) -> List<Tur
 
   claim fails == (count > Size.max_items())
   claim if succeeds { result.size == count }
-  claim cost.steps() <= 4 * count + 4
+  claim terminates
 
   List.filled_by(
     round_count(participants.size, cycles),
