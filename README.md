@@ -35,3 +35,28 @@ demo/main.stet prints a league's fixtures and a mentor's diary.
 - `rounds` and `turns` build their whole result in memory, so put a limit on a number of cycles that
   comes from outside. They fail with `TooManyRounds` only past the 2^48 items that a list can hold.
   `turns` panics if `position` isn't in the list.
+
+## What's proved
+For every field of two or more, and any number of cycles (proved.stet):
+- Every pair meets exactly once in each cycle.
+- Everyone is in each round exactly once, in a pairing or on the bye. An odd field gives everyone
+  one bye per cycle, and an even field gives none.
+- In an odd field nobody takes the same side in consecutive meetings, even from one cycle to the
+  next. In an even field of n that happens n - 2 times within each cycle, at most once to any one
+  participant, and never where two cycles meet.
+- Each further cycle is the one before it, backwards and with sides swapped.
+- `turns` and `round_at` agree with `rounds`.
+
+These are proved for participants numbered 0 to n - 1, and any list of Text is proved to get the
+same schedule, position for position. Other types run the same code, and a few are tested.
+
+It's also proved (round_robin.stet) that every call ends, that `TooManyRounds` is the only failure
+and comes only past 2^48 rounds, and that nothing panics, given memory and arguments that are in
+range. A `position` or a count that's out of range is checked at run time.
+
+## What's only tested
+- The rounds come in the circle method's order, for fields of up to 33.
+- Work is proportional to the pairings or turns that are returned. test/large.stet makes 18 million
+  pairings, and one round and one participant's schedule in a field of a million, in under a second.
+
+That no schedule has fewer than n - 2 repeated sides is a known result, and isn't proved here.
