@@ -1,10 +1,19 @@
-// Runs the package on sizes where work that outgrew its result would never finish.
+// Runs the package on sizes where work that outgrew its result would take minutes or years, and
+// fails a check that goes over its limit on CPU time.
+import tasks
 import ../round_robin
+
+// The slowest check takes about a fiftieth of this, which leaves room for a slower machine.
+const cpu_limit = 5s
+
+const largest_size: Size = 1 << 56
 
 fn numbered(size: Size) -> List<Int> { List.filled_by(size, position => position) }
 
 fn check(holds: Bool, rule: Str) {
-  if not holds { panic("expected that {rule}") }
+  if holds { return }
+  Log.line("expected that {rule}")
+  panic("a rule was broken")
 }
 
 // This makes nine million pairings.
@@ -29,18 +38,73 @@ fn check_whole_schedule(size: Size) {
 }
 
 // The whole schedule would have a million million pairings.
-fn check_parts_of_a_huge_schedule() {
-  players = numbered(1_000_001)
-  turns = round_robin.turns(players, 777, cycles: 2)
-  check(turns.size == 2 * players.size, "there's a turn for each round")
-  check(turns.count(turn => turn is :bye) == 2, "there's one bye per cycle")
+fn check_parts_of_a_huge_schedule(size: Size) {
+  players = numbered(size)
+  for position in [0, 777, size - 1] {
+    turns = round_robin.turns(players, position, cycles: 2)
+    check(turns.size == 2 * round_robin.rounds_per_cycle(size), "there's a turn for each round")
+    check(turns.count(turn => turn is :bye) == 2 * (size % 2), "byes come once per odd cycle")
+  }
 
   round = round_robin.round_at(players, 777) else panic("expected a round")
-  check(round.pairings.size == 500_000 and round.bye == 777, "one round can be had alone")
+  check(round.pairings.size == size / 2, "one round can be had alone")
+  check(round.bye == if size % 2 == 1 { 777 } else { none }, "the bye moves on with each round")
+}
+
+fn check_late_rounds(size: Size) {
+  players = numbered(size)
+  period = 2 * round_robin.rounds_per_cycle(size)
+  for index in [1 << 40, Size.max_items(), largest_size - 1, largest_size] {
+    early = round_robin.round_at(players, index % period) else panic("expected a round")
+    check(round_robin.round_at(players, index) == early, "rounds come back every second cycle")
+  }
+}
+
+fn check_many_cycles(size: Size) {
+  cycles = 500_000
+  players = numbered(size)
+  hosted = round_robin.rounds(players, cycles)
+    .sum(round => round.pairings.count(pairing => pairing.home == 0))
+  check(hosted == (size - 1) * cycles / 2, "half of the meetings are at home")
+
+  turns = round_robin.turns(players, 0, cycles)
+  check(turns.count(turn => turn is :home(_)) == hosted, "turns agree with rounds")
+}
+
+fn check_too_few_to_meet(size: Size) {
+  players = numbered(size)
+  for count in [1 << 40, Size.max_items() - 1, largest_size] {
+    check(round_robin.rounds(players, cycles: count).is_empty(), "there are no rounds")
+    check(round_robin.round_at(players, index: count) is none, "there's no late round")
+    for position in 0..size {
+      check(round_robin.turns(players, position, cycles: count).is_empty(), "there are no turns")
+    }
+  }
+}
+
+// This makes the calls once for each participant, so none of them can afford to visit the field.
+fn check_no_cycles(size: Size) {
+  players = numbered(size)
+  for position in 0..size {
+    check(round_robin.rounds(players, cycles: 0).is_empty(), "no cycles have no rounds")
+    check(round_robin.turns(players, position, cycles: 0).is_empty(), "no cycles have no turns")
+  }
+}
+
+fn run(name: Str, sizes: [Size], job: concurrent fn(Size) fails round_robin.TooManyRounds) {
+  for size in sizes {
+    tasks.isolated(limits: tasks.Limits { cpu: :total(cpu_limit) }, () => job(size)) catch e {
+      Log.line("{name}, in a field of {size}: {e}")
+      panic("a check didn't finish")
+    }
+  }
 }
 
 fn main() {
-  check_whole_schedule(3000)
-  check_whole_schedule(3001)
-  check_parts_of_a_huge_schedule()
+  run("a whole schedule", [3000, 3001], check_whole_schedule)
+  run("parts of a huge schedule", [1_000_000, 1_000_001], check_parts_of_a_huge_schedule)
+  run("late rounds", [2, 3, 4, 5, 1_000_000, 1_000_001], check_late_rounds)
+  run("many cycles", [2, 3, 4], check_many_cycles)
+  run("too few to meet", [0, 1], check_too_few_to_meet)
+  run("no cycles", [1_000_000, 1_000_001], check_no_cycles)
 }
