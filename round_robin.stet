@@ -24,7 +24,8 @@ pub data TooManyRounds { cycles: Size, rounds_per_cycle: Size }
 
 TooManyRounds is Shown {
   fn text(self) -> Text {
-    "{@cycles} cycles of {@rounds_per_cycle} rounds are more than a list can hold"
+    noun = if @rounds_per_cycle == 1 { "round" } else { "rounds" }
+    "{@cycles} cycles of {@rounds_per_cycle} {noun} are more than a list can hold"
   }
 }
 
@@ -34,6 +35,10 @@ pub fn rounds<T>(participants: [T], cycles: Size = 1) -> List<Round<T>> fails To
   spec count = cycles * rounds_per_cycle(participants.size)
 
   claim fails == (count > Size.max_items())
+  claim if fails TooManyRounds(error) {
+    error.cycles == cycles and error.rounds_per_cycle == rounds_per_cycle(participants.size)
+  }
+
   claim if succeeds { result.size == count }
   claim if succeeds {
     every index, round in result { identical(round_at(participants, index), some(round)) }
@@ -63,6 +68,10 @@ pub fn turns<T>(participants: [T], position: Size, cycles: Size = 1) -> List<Tur
   spec count = cycles * rounds_per_cycle(participants.size)
 
   claim fails == (count > Size.max_items())
+  claim if fails TooManyRounds(error) {
+    error.cycles == cycles and error.rounds_per_cycle == rounds_per_cycle(participants.size)
+  }
+
   claim if succeeds { result.size == count }
   claim terminates
 

@@ -26,6 +26,37 @@ test "participants needn't be copyable" {
   expect turns(mentors, 1)[0] is :away(host) and host.badge == 7
 }
 
+test "the first number of cycles that's too many is refused, and the failure gives both numbers" {
+  // 2^48 is 281_474_976_710_656, which is one more than a multiple of 3.
+  letters = each("ABC", "ABCD").char_list()
+  expect rounds(letters, cycles: 93_824_992_236_886) fails TooManyRounds {
+    cycles: 93_824_992_236_886,
+    rounds_per_cycle: 3,
+  }
+
+  expect turns(letters, 0, cycles: 93_824_992_236_886) fails TooManyRounds {
+    cycles: 93_824_992_236_886,
+    rounds_per_cycle: 3,
+  }
+}
+
+test "a number of rounds that would wrap around to a small one is refused" {
+  // This is 2^64 + 256 rounds.
+  cycles = 71_777_214_294_589_696
+  expect rounds(numbered(257), cycles) fails TooManyRounds { rounds_per_cycle: 257, .. }
+  expect turns(numbered(257), 0, cycles) fails TooManyRounds { rounds_per_cycle: 257, .. }
+}
+
+fn refusal(letters: Str, cycles: Size) -> Text {
+  _ = rounds(letters.char_list(), cycles) catch error { return "{error}" }
+  "accepted"
+}
+
+test refusal {
+  "ABCDE", 1 << 48    => "281474976710656 cycles of 5 rounds are more than a list can hold"
+  "AB", (1 << 48) + 1 => "281474976710657 cycles of 1 round are more than a list can hold"
+}
+
 // The tests below check SPEC.md's rules on the rounds themselves, for fields of the numbers 0..n.
 
 const largest_field = 33
