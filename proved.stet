@@ -2,7 +2,7 @@
 // and the lemmas behind them are in proofs/.
 //
 // The players are the numbers 0..n, so that a claim can tell who is who.
-part proofs/rounds, proofs/sides
+part proofs/rounds, proofs/sides, proofs/fewest
 
 import ./circle { Stage }
 import ./round_robin { Round, round_at, rounds, rounds_per_cycle, turns }
@@ -141,6 +141,54 @@ pub proof fn an_even_field_repeats_the_fewest_sides(players: [Int], cycles: Size
     whole_cycle(schedule, players.size, cycles, cycle)
     repeats_of_field(rounds_in(schedule, players.size, cycle), players.size, cycle)
   }
+}
+
+// Any way at all to play a cycle in which nobody rests, by the circle method or not.
+spec fn is_cycle_without_byes(played: [Round<Int>], size: Size) -> Bool {
+  (every round in played { everyone_plays(round, size) }) and every b in 0..size {
+    every a in 0..b { meet_once(played, a, b) }
+  }
+}
+
+spec fn everyone_plays(round: Round<Int>, size: Size) -> Bool {
+  round.bye is none and every player in 0..size { appearances(round, player) == 1 }
+}
+
+spec fn meet_once(played: [Round<Int>], a: Int, b: Int) -> Bool {
+  played.count(round => meet(round, a, b)) == 1
+}
+
+spec fn all_repeats(played: [Round<Int>], size: Size) -> Int {
+  range_list(0, size).sum(player => repeats(played, player))
+}
+
+pub proof fn no_schedule_repeats_fewer_sides(
+  players: [Int],
+  cycles: Size,
+  cycle: Size,
+  rival: [Round<Int>],
+) {
+  require is_numbered(players), players.size % 2 == 0, cycle < cycles
+  require is_cycle_without_byes(rival, players.size)
+
+  claim if rounds(players, cycles) returns schedule {
+    all_repeats(rounds_in(schedule, players.size, cycle), players.size)
+      <= all_repeats(rival, players.size)
+  }
+
+  an_even_field_repeats_the_fewest_sides(players, cycles, cycle)
+  all_but_two_repeat(rival, players.size, players.size)
+}
+
+// The claim above would be empty if nothing could be a rival, so this shows that ours can.
+pub proof fn an_even_field_plays_cycles_without_byes(players: [Int], cycles: Size, cycle: Size) {
+  require is_numbered(players), players.size % 2 == 0, cycle < cycles
+
+  claim if rounds(players, cycles) returns schedule {
+    is_cycle_without_byes(rounds_in(schedule, players.size, cycle), players.size)
+  }
+
+  if rounds(players, cycles) returns schedule { has_no_byes(schedule, players.size, cycles, cycle) }
 }
 
 pub proof fn a_new_cycle_repeats_no_side(players: [Int], cycles: Size, cycle: Size, player: Size) {
