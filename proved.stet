@@ -233,6 +233,36 @@ spec fn is_swapped(replay: Round<Int>, original: Round<Int>) -> Bool {
     }
 }
 
+// No list holds a round past 2^48, so this is what ties the latest of them to the rules above.
+pub proof fn rounds_come_back_every_second_cycle(players: [Int], index: Size) {
+  require is_numbered(players)
+
+  spec early = index % (2 * rounds_per_cycle(players.size))
+
+  claim round_at(players, index) == round_at(players, early)
+
+  stages_come_back(players.size, index)
+}
+
+// In the circle method the odd one out moves on by a seat in each round. It rests or meets the
+// center, and the others meet whoever is as far from it the other way around.
+pub proof fn the_first_cycle_turns_the_circle(players: [Int], index: Size, a: Size, b: Size) {
+  require is_numbered(players), index < rounds_per_cycle(players.size), a < b < players.size
+
+  spec seat_count = rounds_per_cycle(players.size)
+  spec is_center = b == seat_count
+  spec are_across = (a - index + b - index) % seat_count == 0
+
+  claim if rounds(players, cycles: 1) returns schedule {
+    meet(schedule[index], a, b) == if is_center { a == index } else { are_across }
+  }
+
+  if rounds(players, cycles: 1) returns schedule {
+    round_in_cycle(schedule, players.size, 1, 0, index)
+    meets_at_one_step(schedule[index], stage_in(players.size, 0, index), a, b)
+  }
+}
+
 pub proof fn turns_agree_with_rounds(players: [Int], cycles: Size, player: Size, index: Size) {
   require is_numbered(players), player < players.size
 

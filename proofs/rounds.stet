@@ -134,6 +134,19 @@ proof fn round_in_cycle(
   prove index / seats(size) == cycle and index % seats(size) == offset
 }
 
+proof fn stages_come_back(size: Size, index: Size) {
+  require size >= 2
+
+  spec length = seats(size)
+  spec early = index % (2 * length)
+
+  claim circle.stage(size, index) == circle.stage(size, early)
+
+  laps = index / (2 * length)
+  prove index == (2 * laps + early / length) * length + early % length
+  prove index / length == 2 * laps + early / length and index % length == early % length
+}
+
 proof fn whole_cycle(schedule: [Round<Int>], size: Size, cycles: Size, cycle: Size) {
   require follows_the_circle(schedule, size, cycles), cycle < cycles
 
