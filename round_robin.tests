@@ -1,3 +1,6 @@
+import sim
+import tasks
+
 // Writes a round as "AB CD (E)", where A and C are at home and E has the bye.
 fn written(round: Round<Char>) -> Text {
   pairings = round.pairings.map(pairing => "{pairing.home}{pairing.away}").join(" ")
@@ -14,6 +17,22 @@ expect fixtures("ABCD") == ["AD BC", "DB CA", "CD AB"]
 
 test "fewer than two participants have no rounds" { expect fixtures(each("", "A")).is_empty() }
 
+test "a lone participant has no turns, and there's no round to look up" {
+  expect turns(['A'], 0, cycles: 3).is_empty()
+  expect round_at(each("", "A").char_list(), 0) is none
+}
+
+test "a position that isn't in the list panics, even if there would be no turns" {
+  size = each(0..=3)
+  position = size + each(0, 1)
+  cycles = each(0, 1)
+  sim.allow_panics(1)
+  expect tasks.isolated(() => turns(numbered(size), position, cycles).size) fails tasks.StopReport {
+    reason: :panic,
+    ..,
+  }
+}
+
 test "equal participants are still separate participants" {
   expect fixtures("AAB") == ["AB (A)", "BA (A)", "AA (B)"]
 }
@@ -23,6 +42,7 @@ unique type Mentor { badge: Int }
 test "participants needn't be copyable" {
   mentors = [Mentor { badge: 7 }, Mentor { badge: 9 }]
   expect rounds(mentors)[0].pairings[0].away.badge == 9
+  expect round_at(mentors, 1) is some(replay) and replay.pairings[0].home.badge == 9
   expect turns(mentors, 1)[0] is :away(host) and host.badge == 7
 }
 
