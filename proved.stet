@@ -279,8 +279,18 @@ pub proof fn turns_agree_with_rounds(players: [Int], cycles: Size, player: Size,
 
 // The last two carry all of the above over to other lists, even ones with equal items.
 
-pub proof fn rounds_depend_only_on_positions(names: [Text], players: [Int], index: Size) {
+pub proof fn rounds_depend_only_on_positions(
+  names: [Text],
+  players: [Int],
+  cycles: Size,
+  index: Size,
+) {
   require is_numbered(players), names.size == players.size
+
+  // A generic function is only proved for the types that it's called with, so `rounds` needs this.
+  claim if rounds(names, cycles) returns schedule and index < schedule.size {
+    round_at(names, index) == schedule[index]
+  }
 
   claim if round_at(names, index) returns some(named)
       and round_at(players, index) returns some(round) {
