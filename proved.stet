@@ -158,7 +158,7 @@ spec fn meet_once(played: [Round<Int>], a: Int, b: Int) -> Bool {
   played.count(round => meet(round, a, b)) == 1
 }
 
-spec fn all_repeats(played: [Round<Int>], size: Size) -> Int {
+spec fn all_repeats(played: [Round<Int>], size: Int) -> Int {
   range_list(0, size).sum(player => repeats(played, player))
 }
 

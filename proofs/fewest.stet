@@ -9,16 +9,14 @@ spec fn alternates_from(played: [Round<Int>], player: Int, starts_home: Bool) ->
   repeats(played, player) == 0 and played.size > 0 and is_home(played[0], player) == starts_home
 }
 
-proof fn side_is_settled(played: [Round<Int>], player: Int, starts_home: Bool, index: Size) {
-  require alternates_from(played, player, starts_home), index < played.size
+proof fn side_is_settled(played: [Round<Int>], player: Int, starts_home: Bool, index: Int) {
+  require alternates_from(played, player, starts_home), 0 <= index < played.size
 
   claim is_home(played[index], player) == (starts_home == (index % 2 == 0))
 
   if index > 0 {
     side_is_settled(played, player, starts_home, index - 1)
-    count_range(range_list(1, played.size), at => repeats_at(played, at, player))
     prove range_list(1, played.size)[index - 1] == index
-    prove not repeats_at(played, index, player)
   }
 }
 
@@ -27,42 +25,40 @@ proof fn opponents_take_opposite_sides(round: Round<Int>, a: Int, b: Int) {
 
   claim is_home(round, a) != is_home(round, b)
 
-  count_range(round.pairings, pairing => pairing.home == a)
+  // Whoever is away has used up its one appearance, so it isn't at home as well.
   count_range(round.pairings, pairing => pairing.away == a)
-  count_range(round.pairings, pairing => pairing.home == b)
   count_range(round.pairings, pairing => pairing.away == b)
 }
 
 proof fn no_two_alternate_together(
   played: [Round<Int>],
   size: Size,
-  a: Size,
-  b: Size,
+  a: Int,
+  b: Int,
   starts_home: Bool,
 ) {
-  require is_cycle_without_byes(played, size), a < b < size
+  require is_cycle_without_byes(played, size), 0 <= a < b < size
 
   claim not (alternates_from(played, a, starts_home) and alternates_from(played, b, starts_home))
 
   if alternates_from(played, a, starts_home) and alternates_from(played, b, starts_home) {
     prove meet_once(played, a, b)
     prove every index, round in played { not meet(round, a, b) } by {
+      // The two are on the same side in this round.
       side_is_settled(played, a, starts_home, index)
       side_is_settled(played, b, starts_home, index)
       opponents_take_opposite_sides(round, a, b)
     }
-
-    count_range(played, round => meet(round, a, b))
   }
 }
 
-spec fn someone_alternates_from(played: [Round<Int>], count: Size, starts_home: Bool) -> Bool {
+spec fn someone_alternates_from(played: [Round<Int>], count: Int, starts_home: Bool) -> Bool {
   any player in 0..count { alternates_from(played, player, starts_home) }
 }
 
 // Each of the first `count` players repeats a side, except at most one for each starting side.
-proof fn all_but_two_repeat(played: [Round<Int>], size: Size, count: Size) {
-  require is_cycle_without_byes(played, size), size >= 2, count <= size
+proof fn all_but_two_repeat(played: [Round<Int>], size: Size, count: Int) {
+  require is_cycle_without_byes(played, size), size >= 2, 0 <= count <= size
 
   claim all_repeats(played, count)
     >= count
@@ -72,12 +68,8 @@ proof fn all_but_two_repeat(played: [Round<Int>], size: Size, count: Size) {
   if count > 0 {
     newest = count - 1
     all_but_two_repeat(played, size, newest)
-    prove meet_once(played, 0, 1)
-    prove played.size > 0
-    prove all_repeats(played, count) == all_repeats(played, newest) + repeats(played, newest)
     if repeats(played, newest) == 0 {
       starts_home = is_home(played[0], newest)
-      prove alternates_from(played, newest, starts_home)
       prove every other in 0..newest { not alternates_from(played, other, starts_home) } by {
         no_two_alternate_together(played, size, other, newest, starts_home)
       }

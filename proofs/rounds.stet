@@ -143,7 +143,6 @@ proof fn stages_come_back(size: Size, index: Size) {
   claim circle.stage(size, index) == circle.stage(size, early)
 
   laps = index / (2 * length)
-  prove index == (2 * laps + early / length) * length + early % length
   prove index / length == 2 * laps + early / length and index % length == early % length
 }
 
