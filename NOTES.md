@@ -4,6 +4,9 @@
 - SPEC.md gives everyone in an odd field one bye per cycle, and leaves fields of fewer than two to
   the builder. A lone participant gets no rounds here, and so no bye, because rounds without
   pairings would be work that produces nothing.
+- SPEC.md's n - 2 repeated sides are only "as rarely as possible" if an even field has no byes,
+  which is how it's read here. With rests and five rounds in place of three, four participants need
+  repeat none: BA, AC, DA with CB, BD, DC, where the first of each pair is at home.
 
 ## Rules that must always hold
 1. I meet everyone else exactly once in each cycle, and never myself.

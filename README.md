@@ -34,7 +34,8 @@ demo/main.stet prints a league's fixtures and a mentor's diary.
 - Fewer than two participants have no rounds and no turns, and `round_at` returns none.
 - `rounds` and `turns` build their whole result in memory, so put a limit on a number of cycles that
   comes from outside. They fail with `TooManyRounds` only past the 2^48 items that a list can hold.
-  `turns` panics if `position` isn't in the list.
+  That failure has the `cycles` that you asked for and the field's `rounds_per_cycle`.
+- `turns` panics if `position` isn't in the list.
 
 ## What's proved
 For every field of two or more, and any number of cycles (proved.stet):
@@ -44,19 +45,31 @@ For every field of two or more, and any number of cycles (proved.stet):
 - In an odd field nobody takes the same side in consecutive meetings, even from one cycle to the
   next. In an even field of n that happens n - 2 times within each cycle, at most once to any one
   participant, and never where two cycles meet.
-- Each further cycle is the one before it, backwards and with sides swapped.
-- `turns` and `round_at` agree with `rounds`.
+- No other way to play an even field's cycle repeats fewer sides, as long as everyone plays in
+  every round. A longer cycle in which some sit out can do better (see NOTES.md).
+- The first cycle's pairs meet in the circle method's order. Each further cycle is the one before
+  it, backwards and with sides swapped.
+- `turns` and `round_at` agree with `rounds`. However late the index, `round_at` gives the same
+  round as it does at that point of the first two cycles.
 
 These are proved for participants numbered 0 to n - 1, and any list of Text is proved to get the
 same schedule, position for position. Other types run the same code, and a few are tested.
 
-It's also proved (round_robin.stet) that every call ends, that `TooManyRounds` is the only failure
-and comes only past 2^48 rounds, and that nothing panics, given memory and arguments that are in
-range. A `position` or a count that's out of range is checked at run time.
+For the types that this project passes in, it's also proved (round_robin.stet) that:
+- Fewer than two participants get no rounds and no turns.
+- `TooManyRounds` is the only failure, comes exactly when there would be over 2^48 rounds, and holds
+  the right two numbers.
+- Every call ends, and nothing panics, given memory and arguments that are in range.
+
+## What's checked at run time
+A `position` that isn't in the list panics, and so does a count or an index that doesn't fit a Size.
 
 ## What's only tested
-- The rounds come in the circle method's order, for fields of up to 33.
-- Work is proportional to the pairings or turns that are returned. test/large.stet makes 18 million
-  pairings, and one round and one participant's schedule in a field of a million, in under a second.
-
-That no schedule has fewer than n - 2 repeated sides is a known result, and isn't proved here.
+- The words of `TooManyRounds`'s message.
+- Which side each participant takes first, and the order of the pairings within a round, for fields
+  of up to four.
+- Work is proportional to the pairings or turns that are returned. test/large.stet tries fields of
+  3,000 in full, parts of a field of a million, rounds as late as 2^56, small fields over 500,000
+  cycles, and empty results for a huge field or a huge number of cycles. All of that takes about a
+  second, and a case fails after 5 s of CPU time. So it catches work that grows with the wrong
+  number, but not code that's just a few times slower. Memory has no test.
