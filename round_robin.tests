@@ -73,8 +73,8 @@ fn refusal(letters: Str, cycles: Size) -> Text {
 }
 
 test refusal {
-  "ABCDE", 1 << 48    => "281474976710656 cycles of 5 rounds are more than a list can hold"
-  "AB", (1 << 48) + 1 => "281474976710657 cycles of 1 round are more than a list can hold"
+  "ABCDE", (1 << 48) + 1 => "281474976710657 cycles of 5 rounds are more than a list can hold"
+  "AB", (1 << 48) + 1    => "281474976710657 cycles of 1 round are more than a list can hold"
 }
 
 // The tests below check SPEC.md's rules on the rounds themselves, for fields of the numbers 0..n.
