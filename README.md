@@ -55,8 +55,9 @@ For every field of two or more, and any number of cycles (proved.stet):
 These are proved for participants numbered 0 to n - 1, and any list of Text is proved to get the
 same schedule, position for position. Other types run the same code, and a few are tested.
 
-For the types that this project passes in, it's also proved (round_robin.stet) that:
-- Fewer than two participants get no rounds and no turns.
+For lists of Int, it's also proved that:
+- Fewer than two participants are accepted, with any number of cycles, and get no rounds and no
+  turns.
 - `TooManyRounds` is the only failure, comes exactly when there would be over 2^48 rounds, and holds
   the right two numbers.
 - Every call ends, and nothing panics, given memory and arguments that are in range.

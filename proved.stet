@@ -277,6 +277,16 @@ pub proof fn turns_agree_with_rounds(players: [Int], cycles: Size, player: Size,
   }
 }
 
+// The claims above leave these fields out, and a function's own claims say nothing of a call that
+// its `require` refuses. So this is what shows that the calls are accepted.
+pub proof fn fewer_than_two_get_an_empty_schedule(players: [Int], cycles: Size, index: Size) {
+  require players.size < 2
+
+  claim rounds(players, cycles) returns []
+  claim round_at(players, index) is none
+  claim if players.size == 1 { turns(players, 0, cycles) returns [] }
+}
+
 // The last two carry all of the above over to other lists, even ones with equal items.
 
 pub proof fn rounds_depend_only_on_positions(
