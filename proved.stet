@@ -302,6 +302,10 @@ pub proof fn rounds_depend_only_on_positions(
     round_at(names, index) == schedule[index]
   }
 
+  claim if rounds(players, cycles) returns schedule {
+    rounds(names, cycles) returns named and named.size == schedule.size
+  }
+
   claim if round_at(names, index) returns some(named)
       and round_at(players, index) returns some(round) {
     named.pairings.size == round.pairings.size
@@ -321,6 +325,10 @@ pub proof fn turns_depend_only_on_positions(
   index: Size,
 ) {
   require is_numbered(players), names.size == players.size, player < players.size
+
+  claim if turns(players, player, cycles) returns own {
+    turns(names, player, cycles) returns named and named.size == own.size
+  }
 
   claim if turns(names, player, cycles) returns named
       and turns(players, player, cycles) returns own
