@@ -1,5 +1,5 @@
 // A program that uses the package. It prints a league's fixtures, and one mentor's diary.
-import ../round_robin
+import round_robin
 
 data Person { name: Text, team: Text }
 

@@ -1,7 +1,7 @@
 // Runs the package on sizes where work that outgrew its result would take minutes or years, and
 // fails a check that goes over its limit on CPU time.
+import round_robin
 import tasks
-import ../round_robin
 
 // The slowest check takes about a fiftieth of this, which leaves room for a slower machine.
 const cpu_limit = 5s
