@@ -46,6 +46,19 @@ test "participants needn't be copyable" {
   expect turns(mentors, 1)[0] is :away(host) and host.badge == 7
 }
 
+test "participants may themselves be borrowed" {
+  clubs: List<Str> = "Leeds York Hull".words().list()
+  expect rounds(clubs)[0].bye == "Leeds"
+  expect round_at(clubs, 1) is some(second) and second.bye == "York"
+  expect turns(clubs, 2)[0] is :away(host) and host == "York"
+}
+
+test "a participant that's none is still a participant, and its bye is still a bye" {
+  seeds: List<Int?> = [none, 7, 9]
+  expect rounds(seeds)[0].bye is some(none)
+  expect turns(seeds, 1)[2] is :away(none)
+}
+
 test "the first number of cycles that's too many is refused, and the failure gives both numbers" {
   // 2^48 is 281_474_976_710_656, which is one more than a multiple of 3.
   letters = each("ABC", "ABCD").char_list()
