@@ -73,4 +73,5 @@ A `position` that isn't in the list panics, and so does a count or an index that
   3,000 in full, parts of a field of a million, rounds as late as 2^56, small fields over 500,000
   cycles, and empty results for a huge field or a huge number of cycles. All of that takes about a
   second, and a case fails after 5 s of CPU time. So it catches work that grows with the wrong
-  number, but not code that's just a few times slower. Memory has no test.
+  number, but not code that's just a few times slower.
+- Memory is proportional to what's returned, for fields of up to 301 over up to seven cycles.

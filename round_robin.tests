@@ -222,3 +222,20 @@ test "the first cycle is the one that turning the circle by hand gives" {
     .map(round => Set.of(round.pairings.map(game => unordered(game.home, game.away))))
   expect pairs == pairs_by_hand(players.size)
 }
+
+// Each of these is twice the bytes that one takes, which leaves room for a change of layout.
+const pairing_budget = 32
+const round_budget = 80
+const turn_budget = 32
+
+test "a call allocates in proportion to what it returns, even counting what it frees" {
+  size = each(1, 2, 3, 4, 33, 300, 301)
+  cycles = each(0, 1, 2, 7)
+  players = numbered(size)
+  count = cycles * rounds_per_cycle(size)
+  per_round = round_budget + size / 2 * pairing_budget
+
+  expect sim.bytes_allocated(() => { _ = rounds(players, cycles) }) <= count * per_round
+  expect sim.bytes_allocated(() => { _ = round_at(players, count) }) <= per_round
+  expect sim.bytes_allocated(() => { _ = turns(players, size / 2, cycles) }) <= count * turn_budget
+}
