@@ -1,6 +1,9 @@
 # Notes
 
 ## Open questions
+- Should a schedule that's too large for memory be refused? SPEC.md sets no limit, so there's none
+  here short of 2^48 rounds, and 20 participants over a billion cycles stop the program, even if it
+  catches `TooManyRounds`. The alternative is a limit on pairings that callers can change.
 - SPEC.md gives everyone in an odd field one bye per cycle, and leaves fields of fewer than two to
   the builder. A lone participant gets no rounds here, and so no bye, because rounds without
   pairings would be work that produces nothing.
@@ -17,3 +20,8 @@
 5. Each further cycle is the one before it, backwards and with sides swapped.
 6. My own schedule says the same as the rounds do.
 7. The work is proportional to what I asked for.
+
+## Other rules that a user would notice
+- In an odd field's first cycle, the byes go in the order of the list.
+- In an even field, the first and the last in the list never repeat a side, in any cycle. Everyone
+  else does once per cycle.

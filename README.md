@@ -32,9 +32,13 @@ demo/main.stet prints a league's fixtures and a mentor's diary.
 - Each further cycle replays the one before it backwards with sides swapped. So the same pairs meet
   in a cycle's last round and in the next cycle's first, and the same participant has both byes.
 - Fewer than two participants have no rounds and no turns, and `round_at` returns none.
-- `rounds` and `turns` build their whole result in memory, so put a limit on a number of cycles that
-  comes from outside. They fail with `TooManyRounds` only past the 2^48 items that a list can hold.
-  That failure has the `cycles` that you asked for and the field's `rounds_per_cycle`.
+- `rounds` and `turns` build their whole result in memory, and running out of it stops the program.
+  So limit both the field and the cycles if they come from outside, or make the call in
+  `tasks.isolated` with a limit on memory. A pairing or a turn takes 16 bytes, so one cycle of
+  `rounds` for 10,000 participants takes 800 MB. `round_at` gives the same rounds one at a time.
+- `rounds` and `turns` fail with `TooManyRounds` only past the 2^48 items that a list can hold, and
+  memory runs out long before that. The failure has the `cycles` that you asked for and the field's
+  `rounds_per_cycle`.
 - `turns` panics if `position` isn't in the list.
 
 ## What's proved
