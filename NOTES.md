@@ -1,15 +1,7 @@
 # Notes
 
 ## Open questions
-- Should a schedule that's too large for memory be refused? SPEC.md sets no limit, so there's none
-  here short of 2^48 rounds, and 20 participants over a billion cycles stop the program, even if it
-  catches `TooManyRounds`. The alternative is a limit on pairings that callers can change.
-- SPEC.md gives everyone in an odd field one bye per cycle, and leaves fields of fewer than two to
-  the builder. A lone participant gets no rounds here, and so no bye, because rounds without
-  pairings would be work that produces nothing.
-- SPEC.md's n - 2 repeated sides are only "as rarely as possible" if an even field has no byes,
-  which is how it's read here. With rests and five rounds in place of three, four participants need
-  repeat none: BA, AC, DA with CB, BD, DC, where the first of each pair is at home.
+None.
 
 ## Rules that must always hold
 1. I meet everyone else exactly once in each cycle, and never myself.
@@ -19,9 +11,25 @@
    byes, and n - 2 times per cycle between all of us in an even field of n. A new cycle adds none.
 5. Each further cycle is the one before it, backwards and with sides swapped.
 6. My own schedule says the same as the rounds do.
-7. The work is proportional to what I asked for.
+7. The work is proportional to what I asked for. With grounds, work and memory are proportional to
+   what I get back plus the size of the field.
+8. The club that I share a ground with is never at home in a round in which I am.
+9. Sharing costs us nothing: rules 1 to 6 still hold, and single rounds and my ground's diary agree
+   with the rounds too.
 
 ## Other rules that a user would notice
 - In an odd field's first cycle, the byes go in the order of the list.
 - In an even field, the first and the last in the list never repeat a side, in any cycle. Everyone
   else does once per cycle.
+- With grounds, the schedule is the ordinary one of a reordered list, and the two rules above follow
+  that list. Positions in calls and failures always mean the caller's own list.
+- The list stays as it is if its ordinary schedule never has a clash, however many cycles are played.
+  Otherwise at most two participants change places for each ground given.
+- The reordering doesn't depend on the cycles, the order of the grounds, or the order within one.
+- Any grounds get a schedule unless one is faulty. The first faulty one is refused, with the first
+  reason that applies: a position isn't in the list, the two are the same, or one is in an earlier
+  ground. That comes ahead of too many rounds, and even where there would be no rounds.
+- A diary has an entry for each round: the pairing at the participant's ground, or that it's free.
+  Whoever doesn't share has a ground of their own. Its limits are those of one's own schedule.
+- There's no limit on memory, a lone participant has no rounds and no bye, and nobody rests in an
+  even field.
