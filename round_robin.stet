@@ -9,6 +9,7 @@ pub module
 must not panic
 
 import ./circle
+import ./sharing
 
 // Two participants who meet. The sides can stand for anything, such as who speaks first.
 pub data Pairing<T> { home: read T, away: read T }
@@ -87,6 +88,20 @@ pub fn rounds_per_cycle(participant_count: Size) -> Size {
     == if participant_count < 2 { 0 } else { participant_count - 1 + participant_count % 2 }
 
   if participant_count < 2 { 0 } else { circle.cycle_length(participant_count) }
+}
+
+pub type Ground = sharing.Ground
+pub type GroundFault = sharing.GroundFault
+pub type FaultyGround = sharing.FaultyGround
+
+// Participants, some of whom share a ground.
+pub type League<T> { participants: [T], sharers: List<Size> }
+
+// Each ground is two positions in `participants`. Fails for the first ground that's faulty.
+pub fn League.new(participants: [T], grounds: [Ground]) -> League<T> fails FaultyGround {
+  from participants
+
+  League { participants, sharers: sharing.find_sharers(participants.size, grounds) }
 }
 
 fn round_count(participant_count: Size, cycles: Size) -> Size fails TooManyRounds {
