@@ -28,6 +28,22 @@ pub fn stage(field: FieldSize, index: Size) -> Stage {
   Stage { field, step: if is_replay { length - 1 - offset } else { offset }, is_swapped: is_replay }
 }
 
+// Whether two positions are never at home together, in any cycle. In an odd field that's true of
+// any neighbors on the circle. In an even field, each position has just one such other.
+pub fn never_clash(field: Size, a: Size, b: Size) -> Bool {
+  require a < b < field
+
+  if field % 2 == 1 { b - a == 1 or b - a == field - 1 } else { counterpart(field, b) == a }
+}
+
+// Returns a position that's never at home together with this one. It pairs 1 with 2, 3 with 4 and
+// so on, which leaves 0 for an even field's center, and for nobody in an odd field.
+pub fn counterpart(field: Size, position: Size) -> Size {
+  require 0 < position < field
+
+  if position % 2 == 0 { position - 1 } else if position == field - 1 { 0 } else { position + 1 }
+}
+
 pub fn Stage.bye(self) -> Size? {
   if @field % 2 == 1 { @step } else { none }
 }

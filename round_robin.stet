@@ -9,6 +9,7 @@ pub module
 must not panic
 
 import ./circle
+import ./order { Order }
 import ./sharing
 
 // Two participants who meet. The sides can stand for anything, such as who speaks first.
@@ -47,7 +48,10 @@ pub fn rounds<T>(participants: [T], cycles: Size = 1) -> List<Round<T>> fails To
 
   claim terminates
 
-  List.filled_by(round_count(participants.size, cycles), index => build_round(participants, index))
+  List.filled_by(
+    round_count(participants.size, cycles),
+    index => build_round(participants, index, place => place),
+  )
 }
 
 // Returns the round at `index` in `rounds`, without working out the others. A round is the same
@@ -57,7 +61,7 @@ pub fn round_at<T>(participants: [T], index: Size) -> Round<T>? {
   claim (result is none) == (participants.size < 2)
   claim terminates
 
-  if participants.size < 2 { none } else { build_round(participants, index) }
+  if participants.size < 2 { none } else { build_round(participants, index, place => place) }
 }
 
 // Returns the schedule of the participant at `position`, with one turn for each round in `rounds`.
@@ -94,14 +98,32 @@ pub type Ground = sharing.Ground
 pub type GroundFault = sharing.GroundFault
 pub type FaultyGround = sharing.FaultyGround
 
-// Participants, some of whom share a ground.
-pub type League<T> { participants: [T], sharers: List<Size> }
+// Participants, some of whom share a ground. Its schedule is the ordinary one of a reordered list,
+// in which two sharers are never at home in the same round.
+pub type League<T> { participants: [T], sharers: List<Size>, order: Order }
 
 // Each ground is two positions in `participants`. Fails for the first ground that's faulty.
 pub fn League.new(participants: [T], grounds: [Ground]) -> League<T> fails FaultyGround {
   from participants
 
-  League { participants, sharers: sharing.find_sharers(participants.size, grounds) }
+  sharers = sharing.find_sharers(participants.size, grounds)
+  League { participants, order: Order.without_clashes(sharers), sharers }
+}
+
+// Returns every round in order, as `rounds` does.
+pub fn League.rounds(self, cycles: Size = 1) -> List<Round<T>> fails TooManyRounds {
+  List.filled_by(round_count(@participants.size, cycles), index => @build_round(index))
+}
+
+// Returns one round without working out the others, as `round_at` does.
+pub fn League.round_at(self, index: Size) -> Round<T>? {
+  if @participants.size < 2 { none } else { @build_round(index) }
+}
+
+fn League.build_round(self, index: Size) -> Round<T> {
+  require @participants.size >= 2
+
+  build_round(@participants, index, place => @order.positions[place])
 }
 
 fn round_count(participant_count: Size, cycles: Size) -> Size fails TooManyRounds {
@@ -110,16 +132,23 @@ fn round_count(participant_count: Size, cycles: Size) -> Size fails TooManyRound
   fail TooManyRounds { cycles, rounds_per_cycle: length }
 }
 
-fn build_round<T>(participants: [T], index: Size) -> Round<T> {
+// `position_at` says which participant has each place in the order that the circle goes by.
+fn build_round<T>(participants: [T], index: Size, position_at: pure fn(Size) -> Size) -> Round<T> {
   require participants.size >= 2
 
   stage = circle.stage(participants.size, index)
   pairings = List.filled_by(participants.size / 2, slot => {
     pair = stage.pair(slot)
-    Pairing { home: participants[pair.home], away: participants[pair.away] }
+    Pairing {
+      home: participants[position_at(pair.home)],
+      away: participants[position_at(pair.away)],
+    }
   })
 
-  Round { pairings, bye: if stage.bye() is some(position) { participants[position] } else { none } }
+  Round {
+    pairings,
+    bye: if stage.bye() is some(place) { participants[position_at(place)] } else { none },
+  }
 }
 
 fn build_turn<T>(participants: [T], position: Size, index: Size) -> Turn<T> {

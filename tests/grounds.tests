@@ -1,5 +1,6 @@
 // Shared grounds, as a program that imports the package sees them.
-import round_robin { FaultyGround, Ground, GroundFault, League }
+import random
+import round_robin { FaultyGround, Ground, GroundFault, League, Round, TooManyRounds }
 
 fn numbered(size: Size) -> List<Int> { List.filled_by(size, position => position) }
 
@@ -71,4 +72,168 @@ test "any three grounds are refused just as a plain search would refuse them" {
       }
     }
   }
+}
+
+// Writes a round as "AB CD (E)", where A and C are at home and E has the bye.
+fn written(round: Round<Char>) -> Text {
+  pairings = round.pairings.map(pairing => "{pairing.home}{pairing.away}").join(" ")
+  if round.bye is some(resting) { "{pairings} ({resting})" } else { pairings }
+}
+
+fn fixtures(letters: Str, grounds: [Ground], cycles: Size) -> Text {
+  League(letters.char_list(), grounds).rounds(cycles).map(written).join("; ")
+}
+
+test fixtures {
+  "ABCD", [(1, 2)], 2          => "AD BC; DB CA; CD AB; DC BA; BD AC; DA CB"
+  "ABCD", [], 2                => "AD BC; DB CA; CD AB; DC BA; BD AC; DA CB"
+  "ABCDE", [(4, 0), (1, 2)], 1 => "BE DC (A); CA ED (B); DB AE (C); EC BA (D); AD CB (E)"
+  "ABCD", [(1, 3)], 0          => ""
+  "A", [], 3                   => ""
+  "", [], 3                    => ""
+}
+
+fn league_of(clubs: [Text]) -> League<Text> {
+  grounds: List<Ground> = [(1, 2)]
+  League(clubs, grounds)
+}
+
+test "a league outlives its list of grounds" {
+  clubs: List<Text> = ["Leeds", "York", "Hull", "Bath"]
+  expect league_of(clubs).rounds()[0].pairings[1].away == "Hull"
+}
+
+test "too many rounds are refused as they are without grounds" {
+  league = League(numbered(4), [(1, 3)])
+  cycles = 1 << 48
+  expect league.rounds(cycles) fails TooManyRounds(e)
+    and e.cycles == cycles
+    and e.rounds_per_cycle == 3
+}
+
+test "fewer than two participants have no round to look up" {
+  expect League(numbered(each(0, 1)), []).round_at(0) is none
+}
+
+fn is_home(round: Round<Int>, player: Int) -> Bool {
+  round.pairings.any(pairing => pairing.home == player)
+}
+
+fn clashes(schedule: [Round<Int>], grounds: [Ground]) -> Int {
+  grounds.sum(((a, b)) => schedule.count(round => is_home(round, a) and is_home(round, b)))
+}
+
+// Works out which list a league's first round is the ordinary first round of.
+fn reordered(league: League<Int>, size: Size) -> List<Int> {
+  players = numbered(size)
+  ordinary = round_robin.round_at(players, 0) else return players
+  actual = league.round_at(0) else panic("expected a round")
+
+  var list = List.filled(size, -1)
+  for slot, pairing in ordinary.pairings {
+    list[pairing.home] = actual.pairings[slot].home
+    list[pairing.away] = actual.pairings[slot].away
+  }
+
+  if ordinary.bye is some(place) { list[place] = actual.bye else panic("expected a bye") }
+  list
+}
+
+fn moved(list: [Int]) -> Int { numbered(list.size).count(place => list[place] != place) }
+
+test "a clash that only the second cycle has is avoided from the first" {
+  players = numbered(4)
+  grounds: List<Ground> = [(1, 3)]
+  expect clashes(round_robin.rounds(players, cycles: 1), grounds) == 0
+  expect clashes(round_robin.rounds(players, cycles: 2)[3..4], grounds) == 1
+
+  league = League(players, grounds)
+  list = reordered(league, 4)
+  schedule = league.rounds(cycles: 2)
+  expect moved(list) == 2 and schedule == round_robin.rounds(list, cycles: 2)
+  expect schedule.all(round => is_home(round, 1) != is_home(round, 3))
+  expect league.rounds() == schedule[..3]
+}
+
+// Counts the times that anyone takes the same side as in its previous meeting.
+fn repeats(schedule: [Round<Int>], size: Size) -> Int {
+  numbered(size).sum(player => {
+    sides = schedule.filter(round => round.bye != player).map(round => is_home(round, player))
+    sides.size - sides.chunks_by(side => side).size
+  })
+}
+
+test "one exchange rids twenty clubs of 17 clashes" {
+  players = numbered(20)
+  grounds: List<Ground> = [(2, 4)]
+  expect clashes(round_robin.rounds(players, cycles: 2), grounds) == 17
+
+  league = League(players, grounds)
+  schedule = league.rounds(cycles: 2)
+  expect clashes(schedule, grounds) == 0 and moved(reordered(league, 20)) == 2
+  expect repeats(schedule, 20) == 36
+  for index, round in schedule { expect league.round_at(index) == round }
+  expect league.round_at(38_000_000) == schedule[0]
+}
+
+test "an odd field with three grounds keeps its sides and its byes" {
+  players = numbered(7)
+  grounds: List<Ground> = [(0, 2), (1, 5), (3, 6)]
+  league = League(players, grounds)
+  schedule = league.rounds(cycles: 2)
+  expect clashes(schedule, grounds) == 0 and repeats(schedule, 7) == 0
+  for cycle in schedule.chunks(7) {
+    expect players.all(player => cycle.count(round => round.bye == player) == 1)
+  }
+
+  expect League(players, [(6, 3), (2, 0), (5, 1)]).rounds(cycles: 2) == schedule
+}
+
+// Checks the ticket's rules for one list of grounds, by looking only at what the calls return.
+fn check_league(size: Size, grounds: [Ground]) {
+  players = numbered(size)
+  league = League(players, grounds)
+  schedule = league.rounds(cycles: 3)
+  expect clashes(schedule, grounds) == 0
+
+  list = reordered(league, size)
+  expect list.sorted() == players
+  expect schedule == round_robin.rounds(list, cycles: 3)
+  expect league.rounds() == round_robin.rounds(list)
+  for index, round in schedule { expect league.round_at(index) == round }
+
+  needs_reordering = clashes(round_robin.rounds(players, cycles: 3), grounds) > 0
+  expect moved(list) <= if needs_reordering { 2 * grounds.size } else { 0 }
+
+  expect League(players, grounds.reversed()).rounds(cycles: 3) == schedule
+  expect League(players, grounds.map(((a, b)) => (b, a))).rounds(cycles: 3) == schedule
+}
+
+// Every way for some of `players` to share grounds.
+fn all_sharings(players: [Int]) -> List<List<Ground>> {
+  first = players.first() else return [[]]
+  var found = all_sharings(players[1..])
+  for sharer in players[1..] {
+    for rest in all_sharings(players[1..].filter(player => player != sharer)) {
+      found.push(rest + [(first, sharer)])
+    }
+  }
+
+  found
+}
+
+expect all_sharings(numbered(9)).size == 2620
+
+test "every way to share grounds in a small field keeps the rules" {
+  size = each(0..=9)
+  for grounds in all_sharings(numbered(size)) { check_league(size, grounds) }
+}
+
+type Field = Size where it <= 40
+
+test "random grounds in a larger field keep the rules" (size: Field, seed: u64) {
+  var rng = random.new(seed), players = numbered(size)
+  rng.shuffle(edit players)
+  count = each(min(1, size / 2), rng.below(size / 2 + 1), size / 2)
+  check_league(size, List.filled_by(count, index => (players[2 * index], players[2 * index + 1])))
 }
