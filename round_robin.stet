@@ -82,7 +82,7 @@ pub fn turns<T>(participants: [T], position: Size, cycles: Size = 1) -> List<Tur
 
   List.filled_by(
     round_count(participants.size, cycles),
-    index => build_turn(participants, position, index),
+    index => build_turn(participants, position, index, place => place),
   )
 }
 
@@ -120,6 +120,21 @@ pub fn League.round_at(self, index: Size) -> Round<T>? {
   if @participants.size < 2 { none } else { @build_round(index) }
 }
 
+// Returns the schedule of the participant at `position` in the caller's list, as `turns` does.
+pub fn League.turns(self, position: Size, cycles: Size = 1) -> List<Turn<T>> fails TooManyRounds {
+  require position < @participants.size
+
+  List.filled_by(
+    round_count(@participants.size, cycles),
+    index => build_turn(
+      @participants,
+      @order.places[position],
+      index,
+      place => @order.positions[place],
+    ),
+  )
+}
+
 fn League.build_round(self, index: Size) -> Round<T> {
   require @participants.size >= 2
 
@@ -151,13 +166,18 @@ fn build_round<T>(participants: [T], index: Size, position_at: pure fn(Size) -> 
   }
 }
 
-fn build_turn<T>(participants: [T], position: Size, index: Size) -> Turn<T> {
-  require participants.size >= 2, position < participants.size
+fn build_turn<T>(
+  participants: [T],
+  place: Size,
+  index: Size,
+  position_at: pure fn(Size) -> Size,
+) -> Turn<T> {
+  require participants.size >= 2, place < participants.size
 
-  pair = circle.stage(participants.size, index).pair_with(position) else return :bye
-  if pair.home == position {
-    :home(participants[pair.away])
+  pair = circle.stage(participants.size, index).pair_with(place) else return :bye
+  if pair.home == place {
+    :home(participants[position_at(pair.away)])
   } else {
-    :away(participants[pair.home])
+    :away(participants[position_at(pair.home)])
   }
 }

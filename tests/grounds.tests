@@ -1,6 +1,8 @@
 // Shared grounds, as a program that imports the package sees them.
 import random
-import round_robin { FaultyGround, Ground, GroundFault, League, Round, TooManyRounds }
+import round_robin { FaultyGround, Ground, GroundFault, League, Round, TooManyRounds, Turn }
+import sim
+import tasks
 
 fn numbered(size: Size) -> List<Int> { List.filled_by(size, position => position) }
 
@@ -109,10 +111,25 @@ test "too many rounds are refused as they are without grounds" {
   expect league.rounds(cycles) fails TooManyRounds(e)
     and e.cycles == cycles
     and e.rounds_per_cycle == 3
+  expect league.turns(1, cycles) fails TooManyRounds(e)
+    and e.cycles == cycles
+    and e.rounds_per_cycle == 3
 }
 
 test "fewer than two participants have no round to look up" {
   expect League(numbered(each(0, 1)), []).round_at(0) is none
+}
+
+test "a lone participant has no turns" { expect League(['A'], []).turns(0, cycles: 3).is_empty() }
+
+test "a position that isn't in the list panics, even if there would be no turns" {
+  size = each(0..=3)
+  position = size + each(0, 1)
+  cycles = each(0, 1)
+  sim.allow_panics(1)
+  expect tasks.isolated(
+    () => League(numbered(size), []).turns(position, cycles).size
+  ) fails tasks.StopReport { reason: :panic, .. }
 }
 
 fn is_home(round: Round<Int>, player: Int) -> Bool {
@@ -140,6 +157,22 @@ fn reordered(league: League<Int>, size: Size) -> List<Int> {
 }
 
 fn moved(list: [Int]) -> Int { numbered(list.size).count(place => list[place] != place) }
+
+fn turn_by_search(round: Round<Int>, player: Int) -> Turn<Int> {
+  for pairing in round.pairings {
+    if pairing.home == player { return :home(pairing.away) }
+    if pairing.away == player { return :away(pairing.home) }
+  }
+
+  :bye
+}
+
+fn check_each_participant(league: League<Int>, size: Size, cycles: Size) {
+  schedule = league.rounds(cycles)
+  for player in 0..size {
+    expect league.turns(player, cycles) == schedule.map(round => turn_by_search(round, player))
+  }
+}
 
 test "a clash that only the second cycle has is avoided from the first" {
   players = numbered(4)
@@ -173,6 +206,7 @@ test "one exchange rids twenty clubs of 17 clashes" {
   expect clashes(schedule, grounds) == 0 and moved(reordered(league, 20)) == 2
   expect repeats(schedule, 20) == 36
   for index, round in schedule { expect league.round_at(index) == round }
+  check_each_participant(league, 20, cycles: 2)
   expect league.round_at(38_000_000) == schedule[0]
 }
 
@@ -201,6 +235,7 @@ fn check_league(size: Size, grounds: [Ground]) {
   expect schedule == round_robin.rounds(list, cycles: 3)
   expect league.rounds() == round_robin.rounds(list)
   for index, round in schedule { expect league.round_at(index) == round }
+  check_each_participant(league, size, cycles: 3)
 
   needs_reordering = clashes(round_robin.rounds(players, cycles: 3), grounds) > 0
   expect moved(list) <= if needs_reordering { 2 * grounds.size } else { 0 }
