@@ -124,21 +124,39 @@ pub fn League.round_at(self, index: Size) -> Round<T>? {
 pub fn League.turns(self, position: Size, cycles: Size = 1) -> List<Turn<T>> fails TooManyRounds {
   require position < @participants.size
 
+  List.filled_by(round_count(@participants.size, cycles), index => @build_turn(position, index))
+}
+
+// Returns the diary of the ground where the participant at `position` is at home. For each round it
+// has the pairing that's played there, whichever sharer is the host, or none if the ground is free.
+pub fn League.diary(self, position: Size, cycles: Size = 1) -> List<Pairing<T>?>
+    fails TooManyRounds {
+  require position < @participants.size
+
   List.filled_by(
     round_count(@participants.size, cycles),
-    index => build_turn(
-      @participants,
-      @order.places[position],
-      index,
-      place => @order.positions[place],
-    ),
+    index => @hosted_by(position, index) else @hosted_by(@sharers[position], index),
   )
+}
+
+// Returns a participant's pairing in one round, if it's at home.
+fn League.hosted_by(self, position: Size, index: Size) -> Pairing<T>? {
+  require @participants.size >= 2, position < @participants.size
+
+  :home(away) = @build_turn(position, index) else return none
+  Pairing { home: @participants[position], away }
 }
 
 fn League.build_round(self, index: Size) -> Round<T> {
   require @participants.size >= 2
 
   build_round(@participants, index, place => @order.positions[place])
+}
+
+fn League.build_turn(self, position: Size, index: Size) -> Turn<T> {
+  require @participants.size >= 2, position < @participants.size
+
+  build_turn(@participants, @order.places[position], index, place => @order.positions[place])
 }
 
 fn round_count(participant_count: Size, cycles: Size) -> Size fails TooManyRounds {

@@ -1,6 +1,8 @@
 // Shared grounds, as a program that imports the package sees them.
 import random
-import round_robin { FaultyGround, Ground, GroundFault, League, Round, TooManyRounds, Turn }
+import round_robin {
+  FaultyGround, Ground, GroundFault, League, Pairing, Round, TooManyRounds, Turn,
+}
 import sim
 import tasks
 
@@ -30,6 +32,17 @@ test refusal {
 test "a position at either end of Int is refused, and doesn't panic" {
   position = each(Int.min_value(), Int.max_value())
   expect League(numbered(6), [(0, position)]) fails FaultyGround(e) and e.position == position
+}
+
+fn count_rounds(grounds: [Ground], cycles: Size) -> Size {
+  League(numbered(6), grounds).rounds(cycles).size
+}
+
+test "a faulty ground is refused with no cycles, and ahead of too many rounds" {
+  grounds: List<Ground> =
+    each([(0, 1), (2, 6)], [(7, 7)], [(3, 3)], [(0, 1), (2, 1), (9, 9)], [(0, 1), (1, 0)])
+  expect count_rounds(grounds, each(0, 1 << 48)) fails FaultyGround(e)
+    and refusal(6, grounds) == (e.index, e.reason, e.position)
 }
 
 fn message(grounds: [Ground]) -> Text {
@@ -95,6 +108,48 @@ test fixtures {
   "", [], 3                    => ""
 }
 
+fn diary(letters: Str, grounds: [Ground], position: Size, cycles: Size) -> Text {
+  League(letters.char_list(), grounds)
+    .diary(position, cycles)
+    .map(entry => if entry is some(pairing) { "{pairing.home}{pairing.away}" } else { "free" })
+    .join(", ")
+}
+
+test diary {
+  "ABCD", [(1, 2)], 1, 2          => "BC, CA, CD, BA, BD, CB"
+  "ABCD", [(1, 2)], 2, 2          => "BC, CA, CD, BA, BD, CB"
+  "ABCD", [(1, 2)], 0, 2          => "AD, free, AB, free, AC, free"
+  "ABCD", [], 1, 2                => "BC, free, free, BA, BD, free"
+  "ABCDE", [(4, 0), (1, 2)], 0, 1 => "free, ED, AE, EC, AD"
+  "ABCDE", [(4, 0), (1, 2)], 4, 1 => "free, ED, AE, EC, AD"
+  "ABCDE", [(4, 0), (1, 2)], 3, 1 => "DC, free, DB, free, free"
+  "ABCD", [(1, 3)], 1, 0          => ""
+  "A", [], 0, 3                   => ""
+}
+
+unique type Club { badge: Int }
+
+test "participants needn't be copyable" {
+  clubs = [Club { badge: 7 }, Club { badge: 9 }]
+  league = League(clubs, [(0, 1)])
+  expect league.rounds()[0].pairings[0].away.badge == 9
+  expect league.round_at(1) is some(replay) and replay.pairings[0].home.badge == 9
+  expect league.turns(1)[0] is :away(host) and host.badge == 7
+  expect league.diary(1)[0] is some(pairing) and pairing.home.badge == 7
+}
+
+test "participants may themselves be borrowed" {
+  clubs: List<Str> = "Leeds York Hull".words().list()
+  expect League(clubs, [(0, 1)]).diary(0)[0] is some(pairing) and pairing.home == "York"
+}
+
+test "participants who are equal, or none, are told apart by position" {
+  seeds: List<Int?> = [none, none, none, none]
+  league = League(seeds, [(1, 2)])
+  expect league.diary(0).map(entry => entry is none) == [false, true, false]
+  expect league.diary(1).all(entry => entry is not none)
+}
+
 fn league_of(clubs: [Text]) -> League<Text> {
   grounds: List<Ground> = [(1, 2)]
   League(clubs, grounds)
@@ -114,6 +169,10 @@ test "too many rounds are refused as they are without grounds" {
   expect league.turns(1, cycles) fails TooManyRounds(e)
     and e.cycles == cycles
     and e.rounds_per_cycle == 3
+
+  expect league.diary(1, cycles) fails TooManyRounds(e)
+    and e.cycles == cycles
+    and e.rounds_per_cycle == 3
 }
 
 test "fewer than two participants have no round to look up" {
@@ -122,14 +181,20 @@ test "fewer than two participants have no round to look up" {
 
 test "a lone participant has no turns" { expect League(['A'], []).turns(0, cycles: 3).is_empty() }
 
-test "a position that isn't in the list panics, even if there would be no turns" {
+test "a position that isn't in the list panics, even if there would be no entries" {
+  wants_diary = each(false, true)
   size = each(0..=3)
   position = size + each(0, 1)
   cycles = each(0, 1)
   sim.allow_panics(1)
-  expect tasks.isolated(
-    () => League(numbered(size), []).turns(position, cycles).size
-  ) fails tasks.StopReport { reason: :panic, .. }
+  expect tasks.isolated(() => {
+    league = League(numbered(size), [])
+    if wants_diary {
+      league.diary(position, cycles).size
+    } else {
+      league.turns(position, cycles).size
+    }
+  }) fails tasks.StopReport { reason: :panic, .. }
 }
 
 fn is_home(round: Round<Int>, player: Int) -> Bool {
@@ -167,10 +232,25 @@ fn turn_by_search(round: Round<Int>, player: Int) -> Turn<Int> {
   :bye
 }
 
-fn check_each_participant(league: League<Int>, size: Size, cycles: Size) {
+fn entry_by_search(round: Round<Int>, grounds: [Ground], player: Int) -> Pairing<Int>? {
+  for pairing in round.pairings {
+    host = pairing.home
+    if host == player or grounds.has((host, player)) or grounds.has((player, host)) {
+      return pairing
+    }
+  }
+
+  none
+}
+
+fn free_rounds(entries: [Pairing<Int>?]) -> Int { entries.count(entry => entry is none) }
+
+fn check_each_participant(league: League<Int>, size: Size, grounds: [Ground], cycles: Size) {
   schedule = league.rounds(cycles)
   for player in 0..size {
     expect league.turns(player, cycles) == schedule.map(round => turn_by_search(round, player))
+    expect league.diary(player, cycles)
+      == schedule.map(round => entry_by_search(round, grounds, player))
   }
 }
 
@@ -206,7 +286,9 @@ test "one exchange rids twenty clubs of 17 clashes" {
   expect clashes(schedule, grounds) == 0 and moved(reordered(league, 20)) == 2
   expect repeats(schedule, 20) == 36
   for index, round in schedule { expect league.round_at(index) == round }
-  check_each_participant(league, 20, cycles: 2)
+  check_each_participant(league, 20, grounds, cycles: 2)
+  entries = league.diary(2, cycles: 2)
+  expect entries.size == 38 and free_rounds(entries) == 0
   expect league.round_at(38_000_000) == schedule[0]
 }
 
@@ -221,6 +303,16 @@ test "an odd field with three grounds keeps its sides and its byes" {
   }
 
   expect League(players, [(6, 3), (2, 0), (5, 1)]).rounds(cycles: 2) == schedule
+  for (sharer, _) in grounds {
+    expect league.diary(sharer, cycles: 2).chunks(7).map(free_rounds) == [1, 1]
+  }
+}
+
+test "when all of an even field shares, each ground has one pairing in every round" {
+  league = League(numbered(6), [(0, 2), (1, 3), (4, 5)])
+  (a, b) = each((0, 2), (1, 3), (4, 5))
+  expect league.rounds(cycles: 2).all(round => is_home(round, a) != is_home(round, b))
+  expect free_rounds(league.diary(a, cycles: 2)) == 0
 }
 
 // Checks the ticket's rules for one list of grounds, by looking only at what the calls return.
@@ -235,7 +327,7 @@ fn check_league(size: Size, grounds: [Ground]) {
   expect schedule == round_robin.rounds(list, cycles: 3)
   expect league.rounds() == round_robin.rounds(list)
   for index, round in schedule { expect league.round_at(index) == round }
-  check_each_participant(league, size, cycles: 3)
+  check_each_participant(league, size, grounds, cycles: 3)
 
   needs_reordering = clashes(round_robin.rounds(players, cycles: 3), grounds) > 0
   expect moved(list) <= if needs_reordering { 2 * grounds.size } else { 0 }
