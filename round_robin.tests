@@ -227,6 +227,8 @@ test "the first cycle is the one that turning the circle by hand gives" {
 const pairing_budget = 32
 const round_budget = 80
 const turn_budget = 32
+const entry_budget = 48
+const participant_budget = 48
 
 test "a call allocates in proportion to what it returns, even counting what it frees" {
   size = each(1, 2, 3, 4, 33, 300, 301)
@@ -238,4 +240,20 @@ test "a call allocates in proportion to what it returns, even counting what it f
   expect sim.bytes_allocated(() => { _ = rounds(players, cycles) }) <= count * per_round
   expect sim.bytes_allocated(() => { _ = round_at(players, count) }) <= per_round
   expect sim.bytes_allocated(() => { _ = turns(players, size / 2, cycles) }) <= count * turn_budget
+}
+
+test "a league allocates in proportion to its field, and its calls to what they return" {
+  size = each(2, 3, 4, 33, 300, 301)
+  cycles = each(0, 1, 2, 7)
+  players = numbered(size)
+  grounds = List<Ground>.filled_by(size / 2, position => (position, position + size / 2))
+  expect sim.bytes_allocated(() => { _ = League(players, grounds) }) <= size * participant_budget
+
+  league = League(players, grounds)
+  count = cycles * rounds_per_cycle(size)
+  per_round = round_budget + size / 2 * pairing_budget
+  expect sim.bytes_allocated(() => { _ = league.rounds(cycles) }) <= count * per_round
+  expect sim.bytes_allocated(() => { _ = league.round_at(count) }) <= per_round
+  expect sim.bytes_allocated(() => { _ = league.turns(size / 2, cycles) }) <= count * turn_budget
+  expect sim.bytes_allocated(() => { _ = league.diary(size / 2, cycles) }) <= count * entry_budget
 }

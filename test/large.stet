@@ -1,6 +1,6 @@
 // Runs the package on sizes where work that outgrew its result would take minutes or years, and
 // fails a check that goes over its limit on CPU time.
-import round_robin
+import round_robin { FaultyGround, Ground, League, TooManyRounds }
 import tasks
 
 // The slowest check takes about a fiftieth of this, which leaves room for a slower machine.
@@ -91,7 +91,52 @@ fn check_no_cycles(size: Size) {
   }
 }
 
-fn run(name: Str, sizes: [Size], job: concurrent fn(Size) fails round_robin.TooManyRounds) {
+// Each position in the first half shares with one in the second, so nearly every ground clashes.
+fn halves(size: Size) -> List<Ground> {
+  List.filled_by(size / 2, position => (position, position + size / 2))
+}
+
+fn check_parts_of_a_huge_league(size: Size) {
+  players = numbered(size)
+  grounds = halves(size)
+  league = League(players, grounds)
+
+  round = league.round_at(largest_size) else panic("expected a round")
+  var is_home = List.filled(size, false)
+  for pairing in round.pairings { is_home[pairing.home] = true }
+  for (a, b) in grounds {
+    check(not (is_home[a] and is_home[b]), "sharers aren't at home together")
+    check(is_home[a] or is_home[b] or round.bye == a or round.bye == b, "a shared ground is used")
+  }
+
+  length = round_robin.rounds_per_cycle(size)
+  check(league.turns(777).size == length, "there's a turn for each round")
+  diary = league.diary(777)
+  check(diary.size == length, "there's an entry for each round")
+  check(diary.count(entry => entry is none) == size % 2, "only an odd field leaves a ground free")
+}
+
+fn check_whole_league(size: Size) {
+  players = numbered(size)
+  grounds = halves(size)
+  var last_hosted = List.filled(size, -1)
+  for index, round in League(players, grounds).rounds(cycles: 2) {
+    for pairing in round.pairings { last_hosted[pairing.home] = index }
+    clash = grounds.any(((a, b)) => last_hosted[a] == index and last_hosted[b] == index)
+    check(not clash, "sharers aren't at home together")
+  }
+}
+
+fn check_last_ground_is_faulty(size: Size) {
+  _ = League(numbered(size), halves(size) + [(size - 1, 0)]) catch e {
+    check(e.index == size / 2 and e.reason is :already_in_a_ground, "the last ground is refused")
+    return
+  }
+
+  check(false, "a faulty ground is refused")
+}
+
+fn run(name: Str, sizes: [Size], job: concurrent fn(Size) fails TooManyRounds | FaultyGround) {
   for size in sizes {
     tasks.isolated(limits: tasks.Limits { cpu: :total(cpu_limit) }, () => job(size)) catch e {
       Log.line("{name}, in a field of {size}: {e}")
@@ -107,4 +152,7 @@ fn main() {
   run("many cycles", [2, 3, 4], check_many_cycles)
   run("too few to meet", [0, 1], check_too_few_to_meet)
   run("no cycles", [1_000_000, 1_000_001], check_no_cycles)
+  run("parts of a huge league", [1_000_000, 1_000_001], check_parts_of_a_huge_league)
+  run("a whole league", [3000, 3001], check_whole_league)
+  run("a faulty last ground", [1_000_000, 1_000_001], check_last_ground_is_faulty)
 }
