@@ -1,4 +1,5 @@
-// A program that uses the package. It prints a league's fixtures, and one mentor's diary.
+// A program that uses the package. It prints a league's fixtures, one mentor's diary, and the diary
+// of a ground that two clubs share.
 import round_robin
 
 data Person { name: Text, team: Text }
@@ -24,8 +25,23 @@ fn print_diary(people: [Person], position: Size) {
   }
 }
 
+fn print_shared_ground(clubs: [Str], ground: round_robin.Ground) {
+  league = round_robin.League(clubs, [ground]) catch error {
+    Console.print("No fixtures: {error}")
+    return
+  }
+
+  (first, second) = ground
+  Console.print("The ground of {clubs[first]} and {clubs[second]}")
+  for index, entry in league.diary(first, cycles: 2) {
+    booking = if entry is some(game) { "{game.home} v {game.away}" } else { "free" }
+    Console.print("Round {index + 1}: {booking}")
+  }
+}
+
 fn main() {
-  print_fixtures(["Leeds", "York", "Hull", "Bath"])
+  clubs: List<Str> = ["Leeds", "York", "Hull", "Bath"]
+  print_fixtures(clubs)
   Console.print("")
 
   people = [
@@ -35,4 +51,9 @@ fn main() {
   ]
 
   print_diary(people, 1)
+  Console.print("")
+
+  // The fixtures above have York and Bath both at home in round 4.
+  print_shared_ground(clubs, (1, 3))
+  print_shared_ground(clubs, (1, 4))
 }
