@@ -4,17 +4,40 @@
 // is the one that the circle method is given.
 
 import ./circle
+import ./sharing
 
 // `positions` has the participant in each place, and `places` has the place of each participant.
 pub type Order { pub readonly positions: List<Size>, pub readonly places: List<Size> }
+  claim @positions.size == @places.size
+  claim every place, position in @positions {
+    position < @places.size and @places[position] == place
+  }
+  claim every position, place in @places {
+    place < @positions.size and @positions[place] == position
+  }
 
 // `sharers` has each participant's sharer, or the participant itself if it doesn't share.
 pub fn Order.without_clashes(sharers: [Size]) -> Order {
+  proved require sharing.is_mutual(sharers)
+
+  claim result.keeps_apart(sharers)
+  claim result.moved() <= 2 * sharing.ground_count(sharers, sharers.size)
+  claim if is_clash_free(sharers) {
+    every place, position in result.positions { position == place }
+  }
+
   unchanged = List<Size>.filled_by(sharers.size, position => position)
   var order = Order { positions: unchanged, places: unchanged }
   if not has_clash(sharers) { return order }
 
   for position, sharer in sharers {
+    invariant order.places.size == sharers.size
+    invariant every done in 0..position {
+      if done < sharers[done] { order.has_paired(done, sharers[done]) }
+    }
+
+    invariant order.moved() <= 2 * sharing.ground_count(sharers, position)
+
     if position < sharer { order.pair_up(position, sharer) }
   }
 
@@ -23,6 +46,10 @@ pub fn Order.without_clashes(sharers: [Size]) -> Order {
 
 // Whether the ordinary schedule ever has two sharers at home in one round.
 fn has_clash(sharers: [Size]) -> Bool {
+  proved require sharing.is_mutual(sharers)
+
+  claim result == not is_clash_free(sharers)
+
   for position, sharer in sharers {
     if position < sharer and not circle.never_clash(sharers.size, position, sharer) { return true }
   }
@@ -33,6 +60,20 @@ fn has_clash(sharers: [Size]) -> Bool {
 // Makes two participants' places counterparts, by at most one exchange. That can't undo an earlier
 // call for two others, since they fill both places of another pair.
 fn Order.pair_up(edit self, a: Size, b: Size) {
+  require a != b, a < @places.size, b < @places.size
+
+  claim @places.size == (old @places).size
+  claim @has_paired(a, b)
+  claim every c in 0..@places.size {
+    every d in 0..@places.size {
+      if c != a and c != b and d != a and d != b and (old self).has_paired(c, d) {
+        @has_paired(c, d)
+      }
+    }
+  }
+
+  claim @moved() <= (old self).moved() + 2
+
   // The later one stays, because place 0 has no counterpart in an odd field.
   stays = max(@places[a], @places[b])
   moves = min(@places[a], @places[b])
@@ -40,6 +81,46 @@ fn Order.pair_up(edit self, a: Size, b: Size) {
 }
 
 fn Order.exchange(edit self, place: Size, other: Size) {
+  require place < @positions.size, other < @positions.size
+
+  claim @moved() <= (old self).moved() + 2
+
   @places.swap(@positions[place], @positions[other])
   @positions.swap(place, other)
+}
+
+// The rest of this file is only for proofs.
+
+// Counts the places that have changed hands.
+pub spec fn Order.moved(self) -> Int {
+  range_list(0, @positions.size).count(place => @positions.get(place) != place)
+}
+
+// Whether two different places are never at home together.
+pub spec fn are_apart(field: Size, a: Size, b: Size) -> Bool {
+  a != b and a < field and b < field and circle.never_clash(field, min(a, b), max(a, b))
+}
+
+pub spec fn Order.keeps_apart(self, sharers: [Size]) -> Bool {
+  @places.size == sharers.size and every position, sharer in sharers {
+    sharer == position
+      or sharer < sharers.size and are_apart(sharers.size, @places[position], @places[sharer])
+  }
+}
+
+pub spec fn is_clash_free(sharers: [Size]) -> Bool {
+  every position, sharer in sharers {
+    if position < sharer { are_apart(sharers.size, position, sharer) }
+  }
+}
+
+spec fn Order.has_paired(self, a: Size, b: Size) -> Bool {
+  a != b
+    and a < @places.size
+    and b < @places.size
+    and are_counterparts(@places.size, @places[a], @places[b])
+}
+
+spec fn are_counterparts(field: Size, a: Size, b: Size) -> Bool {
+  a != b and a < field and b < field and circle.counterpart(field, max(a, b)) == min(a, b)
 }

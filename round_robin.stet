@@ -100,11 +100,21 @@ pub type FaultyGround = sharing.FaultyGround
 
 // Participants, some of whom share a ground. Its schedule is the ordinary one of a reordered list,
 // in which two sharers are never at home in the same round.
-pub type League<T> { participants: [T], sharers: List<Size>, order: Order }
+pub type League<T> {
+  internal readonly participants: [T],
+  internal readonly sharers: List<Size>,
+  internal readonly order: Order,
+}
+  claim @sharers.size == @participants.size and sharing.is_mutual(@sharers)
+  claim @order.keeps_apart(@sharers)
 
 // Each ground is two positions in `participants`. Fails for the first ground that's faulty.
 pub fn League.new(participants: [T], grounds: [Ground]) -> League<T> fails FaultyGround {
   from participants
+
+  claim succeeds == sharing.are_sound(participants.size, grounds, grounds.size)
+  claim if fails FaultyGround(error) { sharing.is_first_fault(participants.size, grounds, error) }
+  claim terminates
 
   sharers = sharing.find_sharers(participants.size, grounds)
   League { participants, order: Order.without_clashes(sharers), sharers }
@@ -112,17 +122,44 @@ pub fn League.new(participants: [T], grounds: [Ground]) -> League<T> fails Fault
 
 // Returns every round in order, as `rounds` does.
 pub fn League.rounds(self, cycles: Size = 1) -> List<Round<T>> fails TooManyRounds {
+  spec count = cycles * rounds_per_cycle(@participants.size)
+
+  claim fails == (count > Size.max_items())
+  claim if fails TooManyRounds(error) {
+    error.cycles == cycles and error.rounds_per_cycle == rounds_per_cycle(@participants.size)
+  }
+
+  claim if succeeds { result.size == count }
+  claim if succeeds {
+    every index, round in result { identical(@round_at(index), some(round)) }
+  }
+
+  claim terminates
+
   List.filled_by(round_count(@participants.size, cycles), index => @build_round(index))
 }
 
 // Returns one round without working out the others, as `round_at` does.
 pub fn League.round_at(self, index: Size) -> Round<T>? {
+  claim (result is none) == (@participants.size < 2)
+  claim terminates
+
   if @participants.size < 2 { none } else { @build_round(index) }
 }
 
 // Returns the schedule of the participant at `position` in the caller's list, as `turns` does.
 pub fn League.turns(self, position: Size, cycles: Size = 1) -> List<Turn<T>> fails TooManyRounds {
   require position < @participants.size
+
+  spec count = cycles * rounds_per_cycle(@participants.size)
+
+  claim fails == (count > Size.max_items())
+  claim if fails TooManyRounds(error) {
+    error.cycles == cycles and error.rounds_per_cycle == rounds_per_cycle(@participants.size)
+  }
+
+  claim if succeeds { result.size == count }
+  claim terminates
 
   List.filled_by(round_count(@participants.size, cycles), index => @build_turn(position, index))
 }
@@ -132,6 +169,16 @@ pub fn League.turns(self, position: Size, cycles: Size = 1) -> List<Turn<T>> fai
 pub fn League.diary(self, position: Size, cycles: Size = 1) -> List<Pairing<T>?>
     fails TooManyRounds {
   require position < @participants.size
+
+  spec count = cycles * rounds_per_cycle(@participants.size)
+
+  claim fails == (count > Size.max_items())
+  claim if fails TooManyRounds(error) {
+    error.cycles == cycles and error.rounds_per_cycle == rounds_per_cycle(@participants.size)
+  }
+
+  claim if succeeds { result.size == count }
+  claim terminates
 
   List.filled_by(
     round_count(@participants.size, cycles),
