@@ -2,10 +2,12 @@
 // and the lemmas behind them are in proofs/.
 //
 // The players are the numbers 0..n, so that a claim can tell who is who.
-part proofs/rounds, proofs/sides, proofs/fewest
+part proofs/rounds, proofs/sides, proofs/fewest, proofs/grounds
 
 import ./circle { Stage }
-import ./round_robin { Round, round_at, rounds, rounds_per_cycle, turns }
+import ./order
+import ./round_robin { Ground, League, Round, round_at, rounds, rounds_per_cycle, turns }
+import ./sharing
 
 spec fn is_numbered(players: [Int]) -> Bool {
   2 <= players.size <= Size.max_items() and every position, player in players { player == position }
@@ -287,7 +289,7 @@ pub proof fn fewer_than_two_get_an_empty_schedule(players: [Int], cycles: Size, 
   claim if players.size == 1 { turns(players, 0, cycles) returns [] }
 }
 
-// The last two carry all of the above over to other lists, even ones with equal items.
+// The next two carry all of the above over to other lists, even ones with equal items.
 
 pub proof fn rounds_depend_only_on_positions(
   names: [Text],
@@ -339,4 +341,227 @@ pub proof fn turns_depend_only_on_positions(
       :bye => named[index] is :bye
     }
   }
+}
+
+// The rest are the rules for shared grounds.
+
+pub proof fn sharers_are_never_home_together(
+  players: [Int],
+  grounds: [Ground],
+  which: Size,
+  index: Size,
+) {
+  require is_numbered(players), which < grounds.size
+
+  claim if League(players, grounds) returns league and league.round_at(index) returns some(round) {
+    not (is_home(round, grounds[which].0) and is_home(round, grounds[which].1))
+  }
+
+  if League(players, grounds) returns league and league.round_at(index) returns some(round) {
+    never_home_together(league, index, round, grounds[which].0, grounds[which].1)
+  }
+}
+
+// Whether `round` is `ordinary` with `list[place]` in each place.
+spec fn is_reordered(round: Round<Int>, ordinary: Round<Int>, list: [Size]) -> Bool {
+  round.pairings.size == ordinary.pairings.size
+    and (every slot, pairing in ordinary.pairings {
+      list.get(pairing.home) == round.pairings[slot].home
+        and list.get(pairing.away) == round.pairings[slot].away
+    })
+    and if ordinary.bye is some(place) {
+      round.bye is some(player) and list.get(place) == player
+    } else {
+      round.bye is none
+    }
+}
+
+// This carries every rule above over to a league, since its list has each player exactly once.
+pub proof fn a_league_plays_the_ordinary_schedule_of_a_reordered_list(
+  players: [Int],
+  grounds: [Ground],
+  cycles: Size,
+  index: Size,
+  player: Size,
+) {
+  require is_numbered(players), player < players.size
+
+  claim if League(players, grounds) returns league {
+    list = league.order.positions
+    list.size == players.size and list.count(position => position == player) == 1
+  }
+
+  claim if League(players, grounds) returns league and rounds(players, cycles) returns ordinary {
+    league.rounds(cycles) returns schedule and schedule.size == ordinary.size
+  }
+
+  claim if League(players, grounds) returns league
+      and league.round_at(index) returns some(round)
+      and round_at(players, index) returns some(ordinary) {
+    is_reordered(round, ordinary, league.order.positions)
+  }
+
+  if League(players, grounds) returns league {
+    count_single(
+      league.order.positions,
+      position => position == player,
+      league.order.places[player],
+    )
+  }
+}
+
+pub proof fn at_most_two_change_places_for_each_ground(players: [Int], grounds: [Ground]) {
+  require is_numbered(players)
+
+  claim if League(players, grounds) returns league { league.order.moved() <= 2 * grounds.size }
+}
+
+spec fn has_no_clash(schedule: [Round<Int>], grounds: [Ground]) -> Bool {
+  every round in schedule {
+    every ground in grounds { not (is_home(round, ground.0) and is_home(round, ground.1)) }
+  }
+}
+
+// Two cycles are enough to look at, since the rounds come back after that.
+pub proof fn a_draw_without_a_clash_is_kept(players: [Int], grounds: [Ground], index: Size) {
+  require is_numbered(players)
+
+  claim if League(players, grounds) returns league
+      and rounds(players, cycles: 2) returns ordinary
+      and has_no_clash(ordinary, grounds) {
+    league.round_at(index) == round_at(players, index)
+  }
+
+  if League(players, grounds) returns league
+      and rounds(players, cycles: 2) returns ordinary
+      and has_no_clash(ordinary, grounds) {
+    rounds_follow_the_circle(players, 2)
+    prove order.is_clash_free(league.sharers) by {
+      no_clash_is_missed(ordinary, league.sharers, grounds)
+    }
+  }
+}
+
+// Whether each of `few` is among `grounds`, either way round.
+spec fn are_among(few: [Ground], grounds: [Ground]) -> Bool {
+  every ground in few { grounds.has(ground) or grounds.has((ground.1, ground.0)) }
+}
+
+pub proof fn the_order_of_the_grounds_is_ignored(
+  players: [Int],
+  grounds: [Ground],
+  shuffled: [Ground],
+  index: Size,
+) {
+  require is_numbered(players), are_among(grounds, shuffled), are_among(shuffled, grounds)
+
+  claim if League(players, grounds) returns league and League(players, shuffled) returns other {
+    league.round_at(index) == other.round_at(index)
+  }
+
+  if League(players, grounds) returns league and League(players, shuffled) returns other {
+    same_sharers(league.sharers, other.sharers, grounds, shuffled)
+  }
+}
+
+pub proof fn a_leagues_turns_agree_with_its_rounds(
+  players: [Int],
+  grounds: [Ground],
+  cycles: Size,
+  player: Size,
+  index: Size,
+) {
+  require is_numbered(players), player < players.size
+
+  claim if League(players, grounds) returns league
+      and league.rounds(cycles) returns schedule
+      and league.turns(player, cycles) returns own
+      and index < own.size {
+    match own[index] {
+      :home(other) => hosts(schedule[index], player, other)
+      :away(other) => hosts(schedule[index], other, player)
+      :bye => schedule[index].bye == player
+    }
+  }
+}
+
+spec fn uses_ground_of(grounds: [Ground], host: Int, player: Int) -> Bool {
+  host == player or grounds.has((host, player)) or grounds.has((player, host))
+}
+
+pub proof fn a_diary_agrees_with_the_rounds(
+  players: [Int],
+  grounds: [Ground],
+  cycles: Size,
+  player: Size,
+  index: Size,
+) {
+  require is_numbered(players), player < players.size
+
+  // An entry is a pairing of that round, at that ground.
+  claim if League(players, grounds) returns league
+      and league.rounds(cycles) returns schedule
+      and league.diary(player, cycles) returns diary
+      and index < diary.size
+      and diary[index] is some(entry) {
+    hosts(schedule[index], entry.home, entry.away) and uses_ground_of(grounds, entry.home, player)
+  }
+
+  // No pairing at that ground is left out.
+  claim if League(players, grounds) returns league
+      and league.rounds(cycles) returns schedule
+      and league.diary(player, cycles) returns diary
+      and index < diary.size {
+    every pairing in schedule[index].pairings {
+      if uses_ground_of(grounds, pairing.home, player) { diary[index] == pairing }
+    }
+  }
+
+  if League(players, grounds) returns league
+      and league.rounds(cycles) returns schedule
+      and index < schedule.size {
+    sharer = league.sharers[player]
+    who_uses_a_ground(league.sharers, grounds, player)
+    diary_entry(league, cycles, player, index)
+    hosting_in_league(league, index, schedule[index], player)
+    hosting_in_league(league, index, schedule[index], sharer)
+    if sharer != player {
+      never_home_together(league, index, schedule[index], player, sharer)
+    }
+  }
+}
+
+// The claims above only cover the calls that return, so these two show that calls are accepted.
+
+pub proof fn sound_grounds_get_a_whole_schedule(
+  players: [Int],
+  grounds: [Ground],
+  cycles: Size,
+  player: Size,
+  index: Size,
+) {
+  require is_numbered(players), player < players.size
+  require sharing.are_sound(players.size, grounds, grounds.size)
+
+  claim League(players, grounds) returns league and league.round_at(index) is not none
+  claim if League(players, grounds) returns league and rounds(players, cycles) returns ordinary {
+    league.turns(player, cycles) returns own
+      and own.size == ordinary.size
+      and league.diary(player, cycles) returns diary
+      and diary.size == ordinary.size
+  }
+}
+
+pub proof fn a_league_of_fewer_than_two_gets_an_empty_schedule(
+  players: [Int],
+  cycles: Size,
+  index: Size,
+) {
+  require players.size < 2
+
+  claim League(players, []) returns league
+    and league.rounds(cycles) returns []
+    and league.round_at(index) is none
+    and (players.size == 0
+      or league.turns(0, cycles) returns [] and league.diary(0, cycles) returns [])
 }
