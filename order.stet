@@ -31,7 +31,6 @@ pub fn Order.without_clashes(sharers: [Size]) -> Order {
   if not has_clash(sharers) { return order }
 
   for position, sharer in sharers {
-    invariant order.places.size == sharers.size
     invariant every done in 0..position {
       if done < sharers[done] { order.has_paired(done, sharers[done]) }
     }

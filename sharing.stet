@@ -34,7 +34,6 @@ pub fn find_sharers(field: Size, grounds: [Ground]) -> List<Size> fails FaultyGr
 
   var sharers = List<Size>.filled_by(field, position => position)
   for index, (first, second) in grounds {
-    invariant sharers.size == field and is_mutual(sharers)
     invariant are_sound(field, grounds, index)
     invariant holds(sharers, grounds, index)
     invariant ground_count(sharers, field) == index

@@ -100,7 +100,6 @@ proof fn others_clash(schedule: [Round<Int>], size: Size, a: Size, b: Size) {
   step = clashing_step(size, a, b)
   cycle = if has_home_side(stage_in(size, 0, step), a) { 0 } else { 1 }
   offset = oriented(size, cycle, step)
-  round_in_cycle(schedule, size, 2, cycle, offset)
   round = schedule[cycle * seats(size) + offset]
   side_in_round(round, stage_in(size, cycle, offset), a)
   side_in_round(round, stage_in(size, cycle, offset), b)
