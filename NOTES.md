@@ -21,15 +21,8 @@ None.
 - In an odd field's first cycle, the byes go in the order of the list.
 - In an even field, the first and the last in the list never repeat a side, in any cycle. Everyone
   else does once per cycle.
-- With grounds, the schedule is the ordinary one of a reordered list, and the two rules above follow
-  that list. Positions in calls and failures always mean the caller's own list.
-- The list stays as it is if its ordinary schedule never has a clash, however many cycles are played.
-  Otherwise at most two participants change places for each ground given.
-- The reordering doesn't depend on the cycles, the order of the grounds, or the order within one.
-- Any grounds get a schedule unless one is faulty. The first faulty one is refused, with the first
-  reason that applies: a position isn't in the list, the two are the same, or one is in an earlier
-  ground. That comes ahead of too many rounds, and even where there would be no rounds.
-- A diary has an entry for each round: the pairing at the participant's ground, or that it's free.
-  Whoever doesn't share has a ground of their own. Its limits are those of one's own schedule.
+- With grounds, the two rules above follow the reordered list.
+- In an odd field, once any ground clashes, the sharers of one that didn't may change places too. In
+  an even field they never do.
 - There's no limit on memory, a lone participant has no rounds and no bye, and nobody rests in an
   even field.

@@ -23,7 +23,7 @@ fn main() {
 | `turns(participants, position, cycles = 1)` | One participant's schedule: `:home(opponent)`, `:away(opponent)` or `:bye` for each round. |
 | `rounds_per_cycle(participant_count)` | n for an odd field of n, and n - 1 for an even one. |
 
-demo/main.stet prints a league's fixtures and a mentor's diary.
+demo/main.stet prints a league's fixtures, a mentor's diary and a shared ground's diary.
 
 - Participants can be of any type. They're told apart by position, so two equal values are two
   participants. The results borrow them from your list, so copy them into a record of your own to
@@ -41,6 +41,49 @@ demo/main.stet prints a league's fixtures and a mentor's diary.
   `rounds_per_cycle`.
 - `turns` panics if `position` isn't in the list.
 
+## Shared grounds
+Two clubs that share a ground can't both be at home in one round. Give each shared ground to a
+`League`, as two positions in your list, and they never will be.
+
+```stet
+import sport/round_robin
+
+fn main() {
+  clubs = ["Leeds", "York", "Hull", "Bath"]
+  league = round_robin.League(clubs, grounds: [(1, 3)]) catch error {
+    Console.print("No fixtures: {error}")
+    return
+  }
+
+  for index, entry in league.diary(1, cycles: 2) {
+    booking = if entry is some(game) { "{game.home} v {game.away}" } else { "free" }
+    Console.print("Round {index + 1} at York and Bath's ground: {booking}")
+  }
+}
+```
+
+| Call | What it returns |
+|-|-|
+| `League(participants, grounds)` | The league, or it fails with `FaultyGround`. Its work and memory follow the size of the field, so make it once. |
+| `league.rounds(cycles = 1)` | Every round, as `rounds` gives them. |
+| `league.round_at(index)` | One round, as `round_at` gives it. |
+| `league.turns(position, cycles = 1)` | One participant's schedule, as `turns` gives it. |
+| `league.diary(position, cycles = 1)` | For each round, the pairing at that participant's ground, whichever sharer is at home, or none if it's free. Whoever doesn't share has a ground of their own. |
+
+- The schedule is the ordinary one of a reordered list, so it keeps every rule on meetings, byes,
+  sides and cycles. Positions always mean your own list.
+- If the ordinary schedule has no clash, however many cycles are played, you get that one. Otherwise
+  at most two participants change places for each ground given.
+- The reordering doesn't depend on the cycles, the order of the grounds, or the order within one.
+- `FaultyGround` has the first faulty ground's `index` from 0, the `position` at fault (the first
+  given, if both are), and the first `reason` that applies: `:not_in_list`, `:same_twice` or
+  `:already_in_a_ground`. So three can't share, and a ground can't be given twice.
+- Memory, `TooManyRounds`, fields of fewer than two and a `position` that isn't in the list are as
+  above, and `diary` treats them as `turns` does. A league takes 24 bytes for each participant, and
+  a diary 24 for each round.
+- A league borrows your list, and its results borrow from the league. So a function can return a
+  league, but not the rounds of one that it made itself.
+
 ## What's proved
 For every field of two or more, and any number of cycles (proved.stet):
 - Every pair meets exactly once in each cycle.
@@ -50,7 +93,7 @@ For every field of two or more, and any number of cycles (proved.stet):
   next. In an even field of n that happens n - 2 times within each cycle, at most once to any one
   participant, and never where two cycles meet.
 - No other way to play an even field's cycle repeats fewer sides, as long as everyone plays in
-  every round. A longer cycle in which some sit out can do better (see NOTES.md).
+  every round. A longer cycle in which some sit out can do better, but isn't offered.
 - The first cycle's pairs meet in the circle method's order. Each further cycle is the one before
   it, backwards and with sides swapped.
 - `turns` and `round_at` agree with `rounds`. However late the index, `round_at` gives the same
@@ -59,23 +102,40 @@ For every field of two or more, and any number of cycles (proved.stet):
 These are proved for participants numbered 0 to n - 1, and any list of Text is proved to get the
 same schedule, position for position. Other types run the same code, and a few are tested.
 
+For a league of two or more participants numbered 0 to n - 1, with any grounds that aren't faulty:
+- It gets a whole schedule, and two sharers are never at home in the same round.
+- The schedule is the ordinary one of a list that has each participant once, and that list is the
+  same for any number of cycles. So the rules above hold for it too.
+- If two cycles of the ordinary schedule have no clash, the league's rounds are the ordinary ones.
+  In any case, at most twice as many participants change places as there are grounds.
+- The order of the grounds, and of the positions in each, makes no difference to the rounds.
+- The league's `round_at` and `turns` agree with its `rounds`. A diary has every pairing that's
+  played at its ground, and no other.
+
+A league of any other type runs the same code, and a few are tested.
+
 For lists of Int, it's also proved that:
-- Fewer than two participants are accepted, with any number of cycles, and get no rounds and no
-  turns.
-- `TooManyRounds` is the only failure, comes exactly when there would be over 2^48 rounds, and holds
-  the right two numbers.
+- A league is refused exactly when a ground is faulty, and the failure has the right index, reason
+  and position.
+- Fewer than two participants are accepted, with any number of cycles, and get no rounds, no
+  turns and an empty diary.
+- `TooManyRounds` is the only other failure, comes exactly when there would be over 2^48 rounds, and
+  holds the right two numbers.
 - Every call ends, and nothing panics, given memory and arguments that are in range.
 
 ## What's checked at run time
-A `position` that isn't in the list panics, and so does a count or an index that doesn't fit a Size.
+A `position` for `turns` or `diary` that isn't in the list panics, and so does a count or an index
+that doesn't fit a Size.
 
 ## What's only tested
-- The words of `TooManyRounds`'s message.
+- The words of the two failures' messages.
 - Which side each participant takes first, and the order of the pairings within a round, for fields
   of up to four.
 - Work is proportional to the pairings or turns that are returned. test/large.stet tries fields of
   3,000 in full, parts of a field of a million, rounds as late as 2^56, small fields over 500,000
-  cycles, and empty results for a huge field or a huge number of cycles. All of that takes about a
-  second, and a case fails after 5 s of CPU time. So it catches work that grows with the wrong
-  number, but not code that's just a few times slower.
-- Memory is proportional to what's returned, for fields of up to 301 over up to seven cycles.
+  cycles, and empty results for a huge field or a huge number of cycles. It also tries leagues in
+  which everyone shares, where making the league adds work for the size of the field: 3,000 in full,
+  and parts of a million. All of that takes a second or two, and a case fails after 5 s of CPU time.
+  So it catches work that grows with the wrong number, but not code that's just a few times slower.
+- Memory is proportional to what's returned, and a league's to its field, for fields of up to 301
+  over up to seven cycles.
