@@ -12,17 +12,22 @@ None.
 5. Each further cycle is the one before it, backwards and with sides swapped.
 6. My own schedule says the same as the rounds do.
 7. The work is proportional to what I asked for. With grounds, work and memory are proportional to
-   what I get back plus the size of the field.
+   what I get back plus the size of the field. Each request adds only the work of reading it.
 8. The club that I share a ground with is never at home in a round in which I am.
 9. Sharing costs us nothing: rules 1 to 6 still hold, and single rounds and my ground's diary agree
    with the rounds too.
+10. If I asked to open away and the league wasn't refused, I'm not at home in the first round. Rules
+    1 to 9 still hold.
+11. Requests are refused as impossible only when no reordering will do. One that breaks rule 8, in
+    any cycle, won't do.
 
 ## Other rules that a user would notice
 - In an odd field's first cycle, the byes go in the order of the list.
 - In an even field, the first and the last in the list never repeat a side, in any cycle. Everyone
   else does once per cycle.
-- With grounds, the two rules above follow the reordered list.
-- In an odd field, once any ground clashes, the sharers of one that didn't may change places too. In
-  an even field they never do.
+- With grounds or requests, the two rules above follow the reordered list.
+- In an odd field, once any ground clashes or any request needs a change, the sharers of a ground
+  that didn't clash may change places too. In an even field they only ever change places with each
+  other, when the one who would open at home asks not to.
 - There's no limit on memory, a lone participant has no rounds and no bye, and nobody rests in an
   even field.
