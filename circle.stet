@@ -44,6 +44,14 @@ pub fn counterpart(field: Size, position: Size) -> Size {
   if position % 2 == 0 { position - 1 } else if position == field - 1 { 0 } else { position + 1 }
 }
 
+// Whether a position is at home in the first round. Position 0 is the odd one out then, so in an
+// odd field it has the bye, and in an even field it's at home to the center.
+pub fn opens_at_home(field: Size, position: Size) -> Bool {
+  require position < field
+
+  if position == 0 { field % 2 == 0 } else { position % 2 == 1 and position != field - 1 }
+}
+
 pub fn Stage.bye(self) -> Size? {
   if @field % 2 == 1 { @step } else { none }
 }

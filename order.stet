@@ -2,6 +2,7 @@
 //
 // A position is an index in the caller's list, and a place is an index in the reordered list, which
 // is the one that the circle method is given.
+part opening
 
 import ./circle
 import ./sharing
@@ -26,21 +27,16 @@ pub fn Order.without_clashes(sharers: [Size]) -> Order {
     every place, position in result.positions { position == place }
   }
 
-  unchanged = List<Size>.filled_by(sharers.size, position => position)
-  var order = Order { positions: unchanged, places: unchanged }
-  if not has_clash(sharers) { return order }
-
-  for position, sharer in sharers {
-    invariant every done in 0..position {
-      if done < sharers[done] { order.has_paired(done, sharers[done]) }
-    }
-
-    invariant order.moved() <= 2 * sharing.ground_count(sharers, position)
-
-    if position < sharer { order.pair_up(position, sharer) }
-  }
-
+  var order = Order.unchanged(sharers.size)
+  if has_clash(sharers) { order.pair_all(sharers) }
   order
+}
+
+fn Order.unchanged(field: Size) -> Order {
+  require field <= Size.max_items()
+
+  unchanged = List<Size>.filled_by(field, position => position)
+  Order { positions: unchanged, places: unchanged }
 }
 
 // Whether the ordinary schedule ever has two sharers at home in one round.
@@ -54,6 +50,21 @@ fn has_clash(sharers: [Size]) -> Bool {
   }
 
   false
+}
+
+// Makes the places of each ground's two sharers counterparts.
+fn Order.pair_all(edit self, sharers: [Size]) {
+  proved require sharing.is_mutual(sharers), @places.size == sharers.size
+
+  for position, sharer in sharers {
+    invariant every done in 0..position {
+      if done < sharers[done] { @has_paired(done, sharers[done]) }
+    }
+
+    invariant @moved() <= (old self).moved() + 2 * sharing.ground_count(sharers, position)
+
+    if position < sharer { @pair_up(position, sharer) }
+  }
 }
 
 // Makes two participants' places counterparts, by at most one exchange. That can't undo an earlier

@@ -8,6 +8,7 @@ pub module
 
 must not panic
 
+import ./asking
 import ./circle
 import ./order { Order }
 import ./sharing
@@ -97,6 +98,7 @@ pub fn rounds_per_cycle(participant_count: Size) -> Size {
 pub type Ground = sharing.Ground
 pub type GroundFault = sharing.GroundFault
 pub type FaultyGround = sharing.FaultyGround
+pub type RefusedRequests = asking.RefusedRequests
 
 // Participants, some of whom share a ground. Its schedule is the ordinary one of a reordered list,
 // in which two sharers are never at home in the same round.
@@ -118,6 +120,20 @@ pub fn League.new(participants: [T], grounds: [Ground]) -> League<T> fails Fault
 
   sharers = sharing.find_sharers(participants.size, grounds)
   League { participants, order: Order.without_clashes(sharers), sharers }
+}
+
+// Makes a league in which nobody whose position is in `requests` is at home in the first round. If
+// `League(participants, grounds)` already grants them all, this is the same league. Faulty grounds
+// are refused first, then a position that isn't in the list, and then requests that no reordering
+// could grant.
+pub fn League.opening_away(participants: [T], grounds: [Ground], requests: [Int]) -> League<T>
+    fails FaultyGround | RefusedRequests {
+  from participants
+
+  sharers = sharing.find_sharers(participants.size, grounds)
+  asks = asking.find_askers(participants.size, requests)
+  reordered = Order.opening_away(sharers, asks) else fail RefusedRequests.impossible
+  League { participants, order: reordered, sharers }
 }
 
 // Returns every round in order, as `rounds` does.

@@ -6,7 +6,7 @@ import round_robin {
 import sim
 import tasks
 
-fn numbered(size: Size) -> List<Int> { List.filled_by(size, position => position) }
+pub fn numbered(size: Size) -> List<Int> { List.filled_by(size, position => position) }
 
 fn refusal(size: Size, grounds: [Ground]) -> (Int, GroundFault, Int)? {
   _ = League(numbered(size), grounds) catch e { return (e.index, e.reason, e.position) }
@@ -90,7 +90,7 @@ test "any three grounds are refused just as a plain search would refuse them" {
 }
 
 // Writes a round as "AB CD (E)", where A and C are at home and E has the bye.
-fn written(round: Round<Char>) -> Text {
+pub fn written(round: Round<Char>) -> Text {
   pairings = round.pairings.map(pairing => "{pairing.home}{pairing.away}").join(" ")
   if round.bye is some(resting) { "{pairings} ({resting})" } else { pairings }
 }
@@ -197,16 +197,16 @@ test "a position that isn't in the list panics, even if there would be no entrie
   }) fails tasks.StopReport { reason: :panic, .. }
 }
 
-fn is_home(round: Round<Int>, player: Int) -> Bool {
+pub fn is_home(round: Round<Int>, player: Int) -> Bool {
   round.pairings.any(pairing => pairing.home == player)
 }
 
-fn clashes(schedule: [Round<Int>], grounds: [Ground]) -> Int {
+pub fn clashes(schedule: [Round<Int>], grounds: [Ground]) -> Int {
   grounds.sum(((a, b)) => schedule.count(round => is_home(round, a) and is_home(round, b)))
 }
 
 // Works out which list a league's first round is the ordinary first round of.
-fn reordered(league: League<Int>, size: Size) -> List<Int> {
+pub fn reordered(league: League<Int>, size: Size) -> List<Int> {
   players = numbered(size)
   ordinary = round_robin.round_at(players, 0) else return players
   actual = league.round_at(0) else panic("expected a round")
@@ -221,7 +221,7 @@ fn reordered(league: League<Int>, size: Size) -> List<Int> {
   list
 }
 
-fn moved(list: [Int]) -> Int { numbered(list.size).count(place => list[place] != place) }
+pub fn moved(list: [Int]) -> Int { numbered(list.size).count(place => list[place] != place) }
 
 fn turn_by_search(round: Round<Int>, player: Int) -> Turn<Int> {
   for pairing in round.pairings {
@@ -245,7 +245,7 @@ fn entry_by_search(round: Round<Int>, grounds: [Ground], player: Int) -> Pairing
 
 fn free_rounds(entries: [Pairing<Int>?]) -> Int { entries.count(entry => entry is none) }
 
-fn check_each_participant(league: League<Int>, size: Size, grounds: [Ground], cycles: Size) {
+pub fn check_each_participant(league: League<Int>, size: Size, grounds: [Ground], cycles: Size) {
   schedule = league.rounds(cycles)
   for player in 0..size {
     expect league.turns(player, cycles) == schedule.map(round => turn_by_search(round, player))

@@ -1,0 +1,67 @@
+// Reorders the participants so that those who ask aren't at home in the first round.
+//
+// Of two counterparts, one opens at home and the other away. So once the grounds are paired up, one
+// exchange grants each request: with the asker's sharer, or else with someone who has no sharer and
+// didn't ask.
+part of order
+
+// `asks` says whether each participant asked to open away. Returns none if no order will do.
+pub fn Order.opening_away(sharers: [Size], asks: [Bool]) -> Order? {
+  proved require sharing.is_mutual(sharers), asks.size == sharers.size
+
+  usual = Order.without_clashes(sharers)
+  if usual.grants(asks) { return usual }
+
+  var order = Order.unchanged(sharers.size)
+  order.pair_all(sharers)
+  if order.send_away(sharers, asks) { order } else { none }
+}
+
+fn Order.opens_at_home(self, position: Size) -> Bool {
+  require position < @places.size
+
+  circle.opens_at_home(@places.size, @places[position])
+}
+
+fn Order.grants(self, asks: [Bool]) -> Bool {
+  require asks.size == @places.size
+
+  for position, has_asked in asks {
+    if has_asked and @opens_at_home(position) { return false }
+  }
+
+  true
+}
+
+// Exchanges each asker who's at home with a stand-in, and returns false if one can't be found.
+fn Order.send_away(edit self, sharers: [Size], asks: [Bool]) -> Bool {
+  proved require sharing.is_mutual(sharers), asks.size == sharers.size, @places.size == asks.size
+
+  // Each search goes on from where the last one ended, so together they visit the field once.
+  var searched: Size = 0
+  for position, sharer in sharers {
+    if not (asks[position] and @opens_at_home(position)) { continue }
+    if sharer != position {
+      if asks[sharer] { return false }
+      @exchange(@places[position], @places[sharer])
+    } else {
+      searched = @find_stand_in(sharers, asks, searched) else return false
+      @exchange(@places[position], @places[searched])
+    }
+  }
+
+  true
+}
+
+// Returns the first position from `start` on that's free to take a lone asker's place at home.
+fn Order.find_stand_in(self, sharers: [Size], asks: [Bool], start: Size) -> Size? {
+  require asks.size == sharers.size, @places.size == asks.size
+
+  for position in start..sharers.size {
+    if sharers[position] == position and not asks[position] and not @opens_at_home(position) {
+      return position
+    }
+  }
+
+  none
+}

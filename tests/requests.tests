@@ -1,0 +1,117 @@
+// Requests to open away, as a program that imports the package sees them.
+import round_robin { FaultyGround, Ground, League, RefusedRequests }
+import ./grounds { check_each_participant, clashes, is_home, moved, numbered, reordered, written }
+
+fn fixtures(letters: Str, grounds: [Ground], requests: [Int], cycles: Size) -> Text {
+  League.opening_away(letters.char_list(), grounds, requests).rounds(cycles).map(written).join("; ")
+}
+
+test fixtures {
+  "ABCD", [], [2, 3], 2     => "AD BC; DB CA; CD AB; DC BA; BD AC; DA CB"
+  "ABCD", [], [], 2         => "AD BC; DB CA; CD AB; DC BA; BD AC; DA CB"
+  "ABCDE", [], [0, 2, 4], 1 => "BE DC (A); CA ED (B); DB AE (C); EC BA (D); AD CB (E)"
+  "ABCD", [], [0], 0        => ""
+  "A", [], [0], 3           => ""
+  "", [], [], 3             => ""
+}
+
+fn first_hosts(size: Size, grounds: [Ground], requests: [Int]) -> List<Int> {
+  league = League.opening_away(numbered(size), grounds, requests)
+  round = league.round_at(0) else panic("expected a round")
+  numbered(size).filter(player => is_home(round, player))
+}
+
+test first_hosts {
+  2, [], [0]          => [1]
+  4, [], [0, 1]       => [2, 3]
+  5, [], [0, 1, 3]    => [2, 4]
+  4, [(1, 2)], [1]    => [0, 2]
+  4, [(0, 1)], [1, 2] => [0, 3]
+}
+
+test "one exchange grants one request, however often it's made" {
+  players = numbered(4)
+  league = League.opening_away(players, [], requests: [0])
+  list = reordered(league, 4)
+  schedule = league.rounds(cycles: 2)
+  expect not is_home(schedule[0], 0)
+  expect moved(list) == 2 and schedule == round_robin.rounds(list, cycles: 2)
+  expect league.rounds() == schedule[..3]
+  expect League.opening_away(players, [], requests: [0, 0]).rounds(cycles: 2) == schedule
+}
+
+test "the order of the requests makes no difference" {
+  expect fixtures("ABCD", [], [1, 0], 2) == fixtures("ABCD", [], [0, 1], 2)
+}
+
+test "twenty clubs get a shared ground and two requests, and every call agrees" {
+  players = numbered(20)
+  grounds: List<Ground> = [(2, 4)]
+  league = League.opening_away(players, grounds, requests: [7, 11])
+  schedule = league.rounds(cycles: 2)
+  expect not is_home(schedule[0], 7) and not is_home(schedule[0], 11)
+  expect clashes(schedule, grounds) == 0 and moved(reordered(league, 20)) <= 6
+  for index, round in schedule { expect league.round_at(index) == round }
+  check_each_participant(league, 20, grounds, cycles: 2)
+  expect league.diary(7, cycles: 2)[0] is none
+}
+
+fn refusal(size: Size, grounds: [Ground], requests: [Int]) -> RefusedRequests? {
+  players = numbered(size)
+  _ = League.opening_away(players, grounds, requests) catch RefusedRequests(e) { return e }
+  none
+}
+
+test refusal {
+  4, [], [0, 1, 2]         => :impossible
+  5, [], [0, 1, 2, 3]      => :impossible
+  4, [], [0, 1, 0, 1, 0]   => none
+  6, [], [1, 6, -1]        => :not_in_list(6)
+  6, [], [-1, 6]           => :not_in_list(-1)
+  6, [], [0, 1, 2, 3, 9]   => :not_in_list(9)
+  6, [], [Int.min_value()] => :not_in_list(Int.min_value())
+  6, [], [Int.max_value()] => :not_in_list(Int.max_value())
+  1, [], [1]               => :not_in_list(1)
+  0, [], [0]               => :not_in_list(0)
+
+  // In an even field, one of a ground's two sharers is at home in every round.
+  6, [(0, 1)], [0, 1]      => :impossible
+  6, [(0, 1)], [2, 3, 4]   => :impossible
+}
+
+test "a faulty ground is refused ahead of any request" {
+  requests: List<Int> = each([9], [0, 1, 2, 3], [])
+  expect League.opening_away(numbered(6), [(3, 3)], requests) fails FaultyGround {
+    index: 0,
+    reason: :same_twice,
+    position: 3,
+  }
+}
+
+test "requests are refused with no cycles, and ahead of too many rounds" {
+  cycles = each(0, 1 << 48)
+  expect fixtures("ABCD", [], [4], cycles) fails :not_in_list(4)
+  expect fixtures("ABCD", [], [0, 1, 2], cycles) fails :impossible
+}
+
+fn message(requests: [Int]) -> Text {
+  _ = League.opening_away(numbered(6), [], requests) catch e { return "{e}" }
+  "accepted"
+}
+
+test message {
+  [1, 6, -1]   => "the requests to open away are refused, because position 6 is not in the list"
+  [0, 1, 2, 3] => "the requests to open away are refused, because they can't all be granted"
+}
+
+unique type Club { badge: Int }
+
+fn league_of(clubs: [Club]) -> League<Club> {
+  requests: List<Int> = [0]
+  League.opening_away(clubs, [], requests)
+}
+
+test "participants needn't be copyable, and a league outlives its list of requests" {
+  clubs = [Club { badge: 7 }, Club { badge: 9 }]
+  expect league_of(clubs).rounds()[0].pairings[0].away.badge == 7
+}
