@@ -13,8 +13,40 @@ pub fn Order.opening_away(sharers: [Size], asks: [Bool]) -> Order? {
   if usual.grants(asks) { return usual }
 
   var order = Order.unchanged(sharers.size)
-  order.pair_all(sharers)
+  if sharers.size % 2 == 1 and find_closed_ground(sharers, asks) is some(position) {
+    order.pair_all_and_rest(sharers, position)
+  } else {
+    order.pair_all(sharers)
+  }
+
   if order.send_away(sharers, asks) { order } else { none }
+}
+
+// A ground is closed if both of its sharers ask. Returns the first participant who has such a
+// ground.
+fn find_closed_ground(sharers: [Size], asks: [Bool]) -> Size? {
+  proved require sharing.is_mutual(sharers), asks.size == sharers.size
+
+  for position, sharer in sharers {
+    if position < sharer and asks[position] and asks[sharer] { return position }
+  }
+
+  none
+}
+
+// Pairs up an odd field's grounds, but gives `resting` the first bye and its sharer the last place.
+// Those are the only two places that never clash and of which neither opens at home.
+fn Order.pair_all_and_rest(edit self, sharers: [Size], resting: Size) {
+  proved require sharing.is_mutual(sharers), @places.size == sharers.size, sharers.size % 2 == 1
+  proved require sharing.shares_with_later(sharers, resting)
+
+  // Holding the last two places keeps other grounds out of them, and no pair takes place 0. So the
+  // final exchange parts no sharers.
+  last = sharers.size - 1
+  @exchange(@places[sharers[resting]], last)
+  @exchange(@places[resting], last - 1)
+  @pair_all(sharers)
+  @exchange(last - 1, 0)
 }
 
 fn Order.opens_at_home(self, position: Size) -> Bool {

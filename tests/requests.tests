@@ -40,6 +40,14 @@ test "one exchange grants one request, however often it's made" {
   expect League.opening_away(players, [], requests: [0, 0]).rounds(cycles: 2) == schedule
 }
 
+test "two sharers who both ask in an odd field get the bye and an away match" {
+  size = each(3, 5, 7)
+  grounds: List<Ground> = [(1, 2)]
+  schedule = League.opening_away(numbered(size), grounds, requests: [1, 2]).rounds(cycles: 2)
+  expect schedule[0].bye == 1 and not is_home(schedule[0], 2)
+  expect clashes(schedule, grounds) == 0
+}
+
 test "the order of the requests makes no difference" {
   expect fixtures("ABCD", [], [1, 0], 2) == fixtures("ABCD", [], [0, 1], 2)
 }
