@@ -337,7 +337,7 @@ fn check_league(size: Size, grounds: [Ground]) {
 }
 
 // Every way for some of `players` to share grounds.
-fn all_sharings(players: [Int]) -> List<List<Ground>> {
+pub fn all_sharings(players: [Int]) -> List<List<Ground>> {
   first = players.first() else return [[]]
   var found = all_sharings(players[1..])
   for sharer in players[1..] {

@@ -1,6 +1,9 @@
 // Requests to open away, as a program that imports the package sees them.
+import random
 import round_robin { FaultyGround, Ground, League, RefusedRequests }
-import ./grounds { check_each_participant, clashes, is_home, moved, numbered, reordered, written }
+import ./grounds {
+  all_sharings, check_each_participant, clashes, is_home, moved, numbered, reordered, written,
+}
 
 fn fixtures(letters: Str, grounds: [Ground], requests: [Int], cycles: Size) -> Text {
   League.opening_away(letters.char_list(), grounds, requests).rounds(cycles).map(written).join("; ")
@@ -71,20 +74,25 @@ fn refusal(size: Size, grounds: [Ground], requests: [Int]) -> RefusedRequests? {
 }
 
 test refusal {
-  4, [], [0, 1, 2]         => :impossible
-  5, [], [0, 1, 2, 3]      => :impossible
-  4, [], [0, 1, 0, 1, 0]   => none
-  6, [], [1, 6, -1]        => :not_in_list(6)
-  6, [], [-1, 6]           => :not_in_list(-1)
-  6, [], [0, 1, 2, 3, 9]   => :not_in_list(9)
-  6, [], [Int.min_value()] => :not_in_list(Int.min_value())
-  6, [], [Int.max_value()] => :not_in_list(Int.max_value())
-  1, [], [1]               => :not_in_list(1)
-  0, [], [0]               => :not_in_list(0)
+  4, [], [0, 1, 2]                  => :impossible
+  5, [], [0, 1, 2, 3]               => :impossible
+  4, [], [0, 1, 0, 1, 0]            => none
+  6, [], [1, 6, -1]                 => :not_in_list(6)
+  6, [], [-1, 6]                    => :not_in_list(-1)
+  6, [], [0, 1, 2, 3, 9]            => :not_in_list(9)
+  6, [], [Int.min_value()]          => :not_in_list(Int.min_value())
+  6, [], [Int.max_value()]          => :not_in_list(Int.max_value())
+  1, [], [1]                        => :not_in_list(1)
+  0, [], [0]                        => :not_in_list(0)
 
   // In an even field, one of a ground's two sharers is at home in every round.
-  6, [(0, 1)], [0, 1]      => :impossible
-  6, [(0, 1)], [2, 3, 4]   => :impossible
+  6, [(0, 1)], [0, 1]               => :impossible
+  6, [(0, 1)], [2, 3, 4]            => :impossible
+
+  // An odd field has just one bye in a round, so just one ground can be spared.
+  7, [(0, 1), (2, 3)], [0, 1, 2, 4] => none
+  7, [(0, 1), (2, 3)], [0, 1, 2, 3] => :impossible
+  7, [(0, 1), (2, 3)], [0, 1, 4, 5] => :impossible
 }
 
 test "a faulty ground is refused ahead of any request" {
@@ -122,4 +130,105 @@ fn league_of(clubs: [Club]) -> League<Club> {
 test "participants needn't be copyable, and a league outlives its list of requests" {
   clubs = [Club { badge: 7 }, Club { badge: 9 }]
   expect league_of(clubs).rounds()[0].pairings[0].away.badge == 7
+}
+
+fn grants(league: League<Int>, requests: [Int]) -> Bool {
+  round = league.round_at(0) else return true
+  not requests.any(player => is_home(round, player))
+}
+
+// Checks the rules for requests that can be granted, by looking only at what the calls return.
+// No position is in `requests` twice.
+fn check_granted(size: Size, grounds: [Ground], requests: [Int]) {
+  players = numbered(size)
+  league = League.opening_away(players, grounds, requests)
+  schedule = league.rounds(cycles: 2)
+  expect grants(league, requests) and clashes(schedule, grounds) == 0
+
+  list = reordered(league, size)
+  expect list.sorted() == players and schedule == round_robin.rounds(list, cycles: 2)
+  expect moved(list) <= 2 * grounds.size + 2 * requests.size
+
+  usual = League(players, grounds)
+  if grants(usual, requests) { expect list == reordered(usual, size) }
+
+  turned = grounds.reversed().map(((a, b)) => (b, a))
+  other = League.opening_away(players, turned, requests.reversed() + requests)
+  expect reordered(other, size) == list
+}
+
+fn all_orders(players: [Int]) -> List<List<Int>> {
+  if players.is_empty() { return [[]] }
+  players.flat_map(first => {
+    all_orders(players.filter(player => player != first)).map(rest => rest + [first])
+  })
+}
+
+expect Set.of(all_orders(numbered(5))).size == 120
+
+// For each player, the rounds of two cycles in which it's at home.
+fn home_rounds(list: [Int]) -> List<Set<Int>> {
+  var at_home = List.filled(list.size, Set<Int>())
+  for index, round in round_robin.rounds(list, cycles: 2) {
+    for pairing in round.pairings { at_home[pairing.home].add(index) }
+  }
+
+  at_home
+}
+
+// Tries every reordering, and returns who doesn't open at home in each that has no clash.
+fn openings_by_search(orders: [List<Set<Int>>], grounds: [Ground]) -> Set<List<Bool>> {
+  var found = Set<List<Bool>>()
+  for at_home in orders {
+    if grounds.all(((a, b)) => not at_home[a].has_any(at_home[b])) {
+      found.add(at_home.map(rounds => not rounds.has(0)))
+    }
+  }
+
+  found
+}
+
+test "any requests in a small field are granted, unless a search finds that no reordering will do" {
+  size = each(0..=7)
+  players = numbered(size)
+  orders = all_orders(players).map(list => home_rounds(list))
+  for grounds in all_sharings(players) {
+    openings = openings_by_search(orders, grounds)
+    for chosen in 0..(1 << size) {
+      requests = players.filter(player => (chosen >> player) % 2 == 1)
+      if openings.any(is_spared => requests.all(player => is_spared[player])) {
+        check_granted(size, grounds, requests)
+      } else {
+        expect refusal(size, grounds, requests) == :impossible
+      }
+    }
+  }
+}
+
+type Field = Size where 2 <= it <= 40
+
+// The grounds and requests are read off a hidden draw, so there's a reordering that will do.
+test "requests that some draw grants in a larger field are granted" (size: Field, seed: u64) {
+  var rng = random.new(seed), draw = numbered(size)
+  rng.shuffle(edit draw)
+  at_home = home_rounds(draw)
+  is_full = each(false, true)
+
+  var grounds = List<Ground>(), unshared = numbered(size)
+  while unshared.pop() is some(a) {
+    if unshared.find_where(b => not at_home[a].has_any(at_home[b])) is some(at)
+        and rng.below(2) == 0 {
+      grounds.push((a, unshared.remove(at)))
+    }
+  }
+
+  var requests = List<Int>()
+  for player in draw {
+    if not at_home[player].has(0) and (is_full or rng.below(2) == 0) { requests.push(player) }
+  }
+
+  check_granted(size, grounds, requests)
+  league = League.opening_away(numbered(size), grounds, requests)
+  for index, round in league.rounds(cycles: 2) { expect league.round_at(index) == round }
+  check_each_participant(league, size, grounds, cycles: 2)
 }
