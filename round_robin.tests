@@ -257,3 +257,13 @@ test "a league allocates in proportion to its field, and its calls to what they 
   expect sim.bytes_allocated(() => { _ = league.turns(size / 2, cycles) }) <= count * turn_budget
   expect sim.bytes_allocated(() => { _ = league.diary(size / 2, cycles) }) <= count * entry_budget
 }
+
+test "a league with requests allocates in proportion to its field, however often they're repeated" {
+  size = each(2, 3, 4, 33, 300, 301)
+  players = numbered(size)
+  requests = List.filled_by(20 * size, index => index % (size / 2))
+
+  // It may work out two orders, since it tries the usual one first.
+  expect sim.bytes_allocated(() => { _ = League.opening_away(players, [], requests) })
+    <= 2 * size * participant_budget
+}

@@ -1,6 +1,6 @@
 // Runs the package on sizes where work that outgrew its result would take minutes or years, and
 // fails a check that goes over its limit on CPU time.
-import round_robin { FaultyGround, Ground, League, TooManyRounds }
+import round_robin { FaultyGround, Ground, League, RefusedRequests, TooManyRounds }
 import tasks
 
 // The slowest check takes about a fiftieth of this, which leaves room for a slower machine.
@@ -136,7 +136,46 @@ fn check_last_ground_is_faulty(size: Size) {
   check(false, "a faulty ground is refused")
 }
 
-fn run(name: Str, sizes: [Size], job: concurrent fn(Size) fails TooManyRounds | FaultyGround) {
+fn first_hosts(size: Size, grounds: [Ground], requests: [Int]) -> List<Bool> {
+  players = numbered(size)
+  league = League.opening_away(players, grounds, requests)
+  round = league.round_at(0) else panic("expected a round")
+  var is_home = List.filled(size, false)
+  for pairing in round.pairings { is_home[pairing.home] = true }
+  is_home
+}
+
+// The first half asks, rounded up, so every stand-in is far down the list.
+fn check_half_ask(size: Size) {
+  count = size - size / 2
+  for position, is_home in first_hosts(size, [], numbered(count)) {
+    check(is_home == (position >= count), "just those who didn't ask open at home")
+  }
+}
+
+// In an odd field the last request is from a sharer of one who has asked already.
+fn check_all_share_and_half_ask(size: Size) {
+  grounds = halves(size)
+  requests = numbered(size - size / 2)
+  is_home = first_hosts(size, grounds, requests)
+  check(not requests.any(position => is_home[position]), "nobody who asked opens at home")
+  check(not grounds.any(((a, b)) => is_home[a] and is_home[b]), "sharers aren't at home together")
+}
+
+fn check_one_too_many_ask(size: Size) {
+  _ = first_hosts(size, [], numbered(size - size / 2 + 1)) catch RefusedRequests(e) {
+    check(e is :impossible, "the requests can't all be granted")
+    return
+  }
+
+  check(false, "too many requests are refused")
+}
+
+fn run(
+  name: Str,
+  sizes: [Size],
+  job: concurrent fn(Size) fails TooManyRounds | FaultyGround | RefusedRequests,
+) {
   for size in sizes {
     tasks.isolated(limits: tasks.Limits { cpu: :total(cpu_limit) }, () => job(size)) catch e {
       Log.line("{name}, in a field of {size}: {e}")
@@ -155,4 +194,7 @@ fn main() {
   run("parts of a huge league", [1_000_000, 1_000_001], check_parts_of_a_huge_league)
   run("a whole league", [3000, 3001], check_whole_league)
   run("a faulty last ground", [1_000_000, 1_000_001], check_last_ground_is_faulty)
+  run("half ask to open away", [1_000_000, 1_000_001], check_half_ask)
+  run("all share and half ask", [1_000_000, 1_000_001], check_all_share_and_half_ask)
+  run("one too many ask", [1_000_000, 1_000_001], check_one_too_many_ask)
 }
