@@ -9,6 +9,8 @@ part of order
 pub fn Order.opening_away(sharers: [Size], asks: [Bool]) -> Order? {
   proved require sharing.is_mutual(sharers), asks.size == sharers.size
 
+  claim if result is some(order) { order.keeps_apart(sharers) and order.spares(asks) }
+
   usual = Order.without_clashes(sharers)
   if usual.grants(asks) { return usual }
 
@@ -27,6 +29,14 @@ pub fn Order.opening_away(sharers: [Size], asks: [Bool]) -> Order? {
 fn find_closed_ground(sharers: [Size], asks: [Bool]) -> Size? {
   proved require sharing.is_mutual(sharers), asks.size == sharers.size
 
+  claim if result is some(position) {
+    is_closed(sharers, asks, position) and position < sharers[position]
+  }
+
+  claim if result is none {
+    every position in 0..sharers.size { not is_closed(sharers, asks, position) }
+  }
+
   for position, sharer in sharers {
     if position < sharer and asks[position] and asks[sharer] { return position }
   }
@@ -39,6 +49,12 @@ fn find_closed_ground(sharers: [Size], asks: [Bool]) -> Size? {
 fn Order.pair_all_and_rest(edit self, sharers: [Size], resting: Size) {
   proved require sharing.is_mutual(sharers), @places.size == sharers.size, sharers.size % 2 == 1
   proved require sharing.shares_with_later(sharers, resting)
+
+  claim @keeps_apart(sharers)
+  claim @places[resting] == 0 and @places[sharers[resting]] == sharers.size - 1
+  claim every position, sharer in sharers {
+    if position < sharer and position != resting { @has_paired(position, sharer) }
+  }
 
   // Holding the last two places keeps other grounds out of them, and no pair takes place 0. So the
   // final exchange parts no sharers.
@@ -58,6 +74,8 @@ fn Order.opens_at_home(self, position: Size) -> Bool {
 fn Order.grants(self, asks: [Bool]) -> Bool {
   require asks.size == @places.size
 
+  claim result == @spares(asks)
+
   for position, has_asked in asks {
     if has_asked and @opens_at_home(position) { return false }
   }
@@ -67,11 +85,18 @@ fn Order.grants(self, asks: [Bool]) -> Bool {
 
 // Exchanges each asker who's at home with a stand-in, and returns false if one can't be found.
 fn Order.send_away(edit self, sharers: [Size], asks: [Bool]) -> Bool {
-  proved require sharing.is_mutual(sharers), asks.size == sharers.size, @places.size == asks.size
+  proved require sharing.is_mutual(sharers), asks.size == sharers.size, @keeps_apart(sharers)
+  proved require @uses_open_grounds(sharers, asks)
+
+  claim @keeps_apart(sharers) and @uses_open_grounds(sharers, asks)
+  claim result == @spares(asks)
 
   // Each search goes on from where the last one ended, so together they visit the field once.
   var searched: Size = 0
   for position, sharer in sharers {
+    invariant @keeps_apart(sharers) and @uses_open_grounds(sharers, asks)
+    invariant every done in 0..position { not @refuses(asks, done) }
+
     if not (asks[position] and @opens_at_home(position)) { continue }
     if sharer != position {
       if asks[sharer] { return false }
@@ -89,6 +114,11 @@ fn Order.send_away(edit self, sharers: [Size], asks: [Bool]) -> Bool {
 fn Order.find_stand_in(self, sharers: [Size], asks: [Bool], start: Size) -> Size? {
   require asks.size == sharers.size, @places.size == asks.size
 
+  claim if result is some(position) { @can_stand_in(sharers, asks, position) }
+  claim every position in start..(result else sharers.size) {
+    not @can_stand_in(sharers, asks, position)
+  }
+
   for position in start..sharers.size {
     if sharers[position] == position and not asks[position] and not @opens_at_home(position) {
       return position
@@ -96,4 +126,40 @@ fn Order.find_stand_in(self, sharers: [Size], asks: [Bool], start: Size) -> Size
   }
 
   none
+}
+
+// The rest of this file is only for proofs.
+
+pub spec fn Order.is_host(self, position: Int) -> Bool {
+  0 <= position < @places.size and circle.opens_at_home(@places.size, @places[position])
+}
+
+// Whether a participant asked, and yet opens at home.
+spec fn Order.refuses(self, asks: [Bool], position: Int) -> Bool {
+  asks.get(position) == true and @is_host(position)
+}
+
+pub spec fn Order.spares(self, asks: [Bool]) -> Bool {
+  every position, has_asked in asks { not (has_asked and @is_host(position)) }
+}
+
+spec fn is_closed(sharers: [Size], asks: [Bool], position: Int) -> Bool {
+  sharers.get(position) is some(sharer)
+    and sharer != position
+    and asks.get(position) == true
+    and asks.get(sharer) == true
+}
+
+// Whether each shared ground that isn't closed has a pairing in the first round.
+spec fn Order.uses_open_grounds(self, sharers: [Size], asks: [Bool]) -> Bool {
+  every position, sharer in sharers {
+    sharer == position
+      or is_closed(sharers, asks, position)
+      or @is_host(position)
+      or @is_host(sharer)
+  }
+}
+
+spec fn Order.can_stand_in(self, sharers: [Size], asks: [Bool], position: Int) -> Bool {
+  sharers.get(position) == position and asks.get(position) == false and not @is_host(position)
 }

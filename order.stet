@@ -35,6 +35,9 @@ pub fn Order.without_clashes(sharers: [Size]) -> Order {
 fn Order.unchanged(field: Size) -> Order {
   require field <= Size.max_items()
 
+  claim result.positions.size == field and result.moved() == 0
+  claim every place, position in result.positions { position == place }
+
   unchanged = List<Size>.filled_by(field, position => position)
   Order { positions: unchanged, places: unchanged }
 }
@@ -56,12 +59,14 @@ fn has_clash(sharers: [Size]) -> Bool {
 fn Order.pair_all(edit self, sharers: [Size]) {
   proved require sharing.is_mutual(sharers), @places.size == sharers.size
 
-  for position, sharer in sharers {
-    invariant every done in 0..position {
-      if done < sharers[done] { @has_paired(done, sharers[done]) }
-    }
+  claim @places.size == sharers.size and @has_paired_all(sharers, sharers.size)
+  claim @has_kept_pairs(old self, sharers)
+  claim @moved() <= (old self).moved() + 2 * (old self).unpaired(sharers, sharers.size)
 
-    invariant @moved() <= (old self).moved() + 2 * sharing.ground_count(sharers, position)
+  for position, sharer in sharers {
+    invariant @places.size == sharers.size and @has_paired_all(sharers, position)
+    invariant @has_kept_pairs(old self, sharers)
+    invariant @moved() <= (old self).moved() + 2 * (old self).unpaired(sharers, position)
 
     if position < sharer { @pair_up(position, sharer) }
   }
@@ -77,12 +82,13 @@ fn Order.pair_up(edit self, a: Size, b: Size) {
   claim every c in 0..@places.size {
     every d in 0..@places.size {
       if c != a and c != b and d != a and d != b and (old self).has_paired(c, d) {
-        @has_paired(c, d)
+        @places[c] == (old @places)[c] and @places[d] == (old @places)[d]
       }
     }
   }
 
   claim @moved() <= (old self).moved() + 2
+  claim if (old self).has_paired(a, b) { self == old self }
 
   // The later one stays, because place 0 has no counterpart in an odd field.
   stays = max(@places[a], @places[b])
@@ -129,6 +135,27 @@ spec fn Order.has_paired(self, a: Size, b: Size) -> Bool {
     and a < @places.size
     and b < @places.size
     and are_counterparts(@places.size, @places[a], @places[b])
+}
+
+// Whether each ground whose earlier position is below `end` is in a pair of counterparts.
+spec fn Order.has_paired_all(self, sharers: [Size], end: Int) -> Bool {
+  every position, sharer in sharers {
+    if position < end and position < sharer { @has_paired(position, sharer) }
+  }
+}
+
+// Whether all sharers who were paired in `before` are still in the same places.
+spec fn Order.has_kept_pairs(self, before: Order, sharers: [Size]) -> Bool {
+  every position, sharer in sharers {
+    if before.has_paired(position, sharer) { @places.get(position) == before.places.get(position) }
+  }
+}
+
+// Counts the grounds that aren't paired, of those whose earlier position is below `end`.
+spec fn Order.unpaired(self, sharers: [Size], end: Int) -> Int {
+  range_list(0, end).count(position => {
+    sharing.shares_with_later(sharers, position) and not @has_paired(position, sharers[position])
+  })
 }
 
 spec fn are_counterparts(field: Size, a: Size, b: Size) -> Bool {

@@ -130,6 +130,22 @@ pub fn League.opening_away(participants: [T], grounds: [Ground], requests: [Int]
     fails FaultyGround | RefusedRequests {
   from participants
 
+  spec are_sound = sharing.are_sound(participants.size, grounds, grounds.size)
+  spec are_listed = asking.are_listed(participants.size, requests)
+
+  claim (fails FaultyGround) == not are_sound
+  claim if fails FaultyGround(error) { sharing.is_first_fault(participants.size, grounds, error) }
+  claim if are_sound and not are_listed { fails RefusedRequests }
+  claim if fails RefusedRequests(error) {
+    if are_listed {
+      error is :impossible
+    } else {
+      asking.is_first_unlisted(participants.size, requests, error)
+    }
+  }
+
+  claim terminates
+
   sharers = sharing.find_sharers(participants.size, grounds)
   asks = asking.find_askers(participants.size, requests)
   reordered = Order.opening_away(sharers, asks) else fail RefusedRequests.impossible
