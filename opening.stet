@@ -10,6 +10,7 @@ pub fn Order.opening_away(sharers: [Size], asks: [Bool]) -> Order? {
   proved require sharing.is_mutual(sharers), asks.size == sharers.size
 
   claim if result is some(order) { order.keeps_apart(sharers) and order.spares(asks) }
+  claim if Order.without_clashes(sharers).spares(asks) { result == Order.without_clashes(sharers) }
 
   usual = Order.without_clashes(sharers)
   if usual.grants(asks) { return usual }

@@ -2,8 +2,9 @@
 // and the lemmas behind them are in proofs/.
 //
 // The players are the numbers 0..n, so that a claim can tell who is who.
-part proofs/rounds, proofs/sides, proofs/fewest, proofs/grounds
+part proofs/rounds, proofs/sides, proofs/fewest, proofs/grounds, proofs/requests
 
+import ./asking
 import ./circle { Stage }
 import ./order
 import ./round_robin { Ground, League, Round, round_at, rounds, rounds_per_cycle, turns }
@@ -343,21 +344,43 @@ pub proof fn turns_depend_only_on_positions(
   }
 }
 
-// The rest are the rules for shared grounds.
+// Next are the rules for shared grounds.
+
+// The rules that take any league like this hold with requests and without.
+spec fn is_league_of(league: League<Int>, players: [Int], grounds: [Ground]) -> Bool {
+  is_numbered(players)
+    and league.participants == players
+    and sharing.are_sound(players.size, grounds, grounds.size)
+    and sharing.holds(league.sharers, grounds, grounds.size)
+}
+
+pub proof fn a_league_has_the_players_and_grounds_given(
+  players: [Int],
+  grounds: [Ground],
+  requests: [Int],
+) {
+  require is_numbered(players)
+
+  claim if League(players, grounds) returns league { is_league_of(league, players, grounds) }
+  claim if League.opening_away(players, grounds, requests) returns league {
+    is_league_of(league, players, grounds)
+  }
+}
 
 pub proof fn sharers_are_never_home_together(
+  league: League<Int>,
   players: [Int],
   grounds: [Ground],
   which: Size,
   index: Size,
 ) {
-  require is_numbered(players), which < grounds.size
+  require is_league_of(league, players, grounds), which < grounds.size
 
-  claim if League(players, grounds) returns league and league.round_at(index) returns some(round) {
+  claim if league.round_at(index) returns some(round) {
     not (is_home(round, grounds[which].0) and is_home(round, grounds[which].1))
   }
 
-  if League(players, grounds) returns league and league.round_at(index) returns some(round) {
+  if league.round_at(index) returns some(round) {
     never_home_together(league, index, round, grounds[which].0, grounds[which].1)
   }
 }
@@ -378,36 +401,29 @@ spec fn is_reordered(round: Round<Int>, ordinary: Round<Int>, list: [Size]) -> B
 
 // This carries every rule above over to a league, since its list has each player exactly once.
 pub proof fn a_league_plays_the_ordinary_schedule_of_a_reordered_list(
+  league: League<Int>,
   players: [Int],
   grounds: [Ground],
   cycles: Size,
   index: Size,
   player: Size,
 ) {
-  require is_numbered(players), player < players.size
+  require is_league_of(league, players, grounds), player < players.size
 
-  claim if League(players, grounds) returns league {
-    list = league.order.positions
-    list.size == players.size and list.count(position => position == player) == 1
-  }
+  spec list = league.order.positions
 
-  claim if League(players, grounds) returns league and rounds(players, cycles) returns ordinary {
+  claim list.size == players.size and list.count(position => position == player) == 1
+
+  claim if rounds(players, cycles) returns ordinary {
     league.rounds(cycles) returns schedule and schedule.size == ordinary.size
   }
 
-  claim if League(players, grounds) returns league
-      and league.round_at(index) returns some(round)
+  claim if league.round_at(index) returns some(round)
       and round_at(players, index) returns some(ordinary) {
-    is_reordered(round, ordinary, league.order.positions)
+    is_reordered(round, ordinary, list)
   }
 
-  if League(players, grounds) returns league {
-    count_single(
-      league.order.positions,
-      position => position == player,
-      league.order.places[player],
-    )
-  }
+  count_single(list, position => position == player, league.order.places[player])
 }
 
 pub proof fn at_most_two_change_places_for_each_ground(players: [Int], grounds: [Ground]) {
@@ -465,16 +481,16 @@ pub proof fn the_order_of_the_grounds_is_ignored(
 }
 
 pub proof fn a_leagues_turns_agree_with_its_rounds(
+  league: League<Int>,
   players: [Int],
   grounds: [Ground],
   cycles: Size,
   player: Size,
   index: Size,
 ) {
-  require is_numbered(players), player < players.size
+  require is_league_of(league, players, grounds), player < players.size
 
-  claim if League(players, grounds) returns league
-      and league.rounds(cycles) returns schedule
+  claim if league.rounds(cycles) returns schedule
       and league.turns(player, cycles) returns own
       and index < own.size {
     match own[index] {
@@ -490,17 +506,17 @@ spec fn uses_ground_of(grounds: [Ground], host: Int, player: Int) -> Bool {
 }
 
 pub proof fn a_diary_agrees_with_the_rounds(
+  league: League<Int>,
   players: [Int],
   grounds: [Ground],
   cycles: Size,
   player: Size,
   index: Size,
 ) {
-  require is_numbered(players), player < players.size
+  require is_league_of(league, players, grounds), player < players.size
 
   // An entry is a pairing of that round, at that ground.
-  claim if League(players, grounds) returns league
-      and league.rounds(cycles) returns schedule
+  claim if league.rounds(cycles) returns schedule
       and league.diary(player, cycles) returns diary
       and index < diary.size
       and diary[index] is some(entry) {
@@ -508,8 +524,7 @@ pub proof fn a_diary_agrees_with_the_rounds(
   }
 
   // No pairing at that ground is left out.
-  claim if League(players, grounds) returns league
-      and league.rounds(cycles) returns schedule
+  claim if league.rounds(cycles) returns schedule
       and league.diary(player, cycles) returns diary
       and index < diary.size {
     every pairing in schedule[index].pairings {
@@ -517,9 +532,7 @@ pub proof fn a_diary_agrees_with_the_rounds(
     }
   }
 
-  if League(players, grounds) returns league
-      and league.rounds(cycles) returns schedule
-      and index < schedule.size {
+  if league.rounds(cycles) returns schedule and index < schedule.size {
     sharer = league.sharers[player]
     who_uses_a_ground(league.sharers, grounds, player)
     diary_entry(league, cycles, player, index)
@@ -564,4 +577,87 @@ pub proof fn a_league_of_fewer_than_two_gets_an_empty_schedule(
     and league.round_at(index) is none
     and (players.size == 0
       or league.turns(0, cycles) returns [] and league.diary(0, cycles) returns [])
+}
+
+// The rest are the rules for requests to open away.
+
+pub proof fn nobody_who_asked_opens_at_home(
+  players: [Int],
+  grounds: [Ground],
+  requests: [Int],
+  player: Size,
+) {
+  require is_numbered(players), requests.has(player)
+
+  claim if League.opening_away(players, grounds, requests) returns league {
+    league.round_at(0) is some(round) and not is_home(round, player)
+  }
+
+  if League.opening_away(players, grounds, requests) returns league
+      and league.round_at(0) returns some(round) {
+    opening_side(league, round, player)
+  }
+}
+
+pub proof fn a_league_that_grants_every_request_is_kept(
+  players: [Int],
+  grounds: [Ground],
+  requests: [Int],
+  index: Size,
+) {
+  require is_numbered(players), asking.are_listed(players.size, requests)
+
+  claim if League(players, grounds) returns usual
+      and usual.round_at(0) returns some(first)
+      and grants(first, requests) {
+    League.opening_away(players, grounds, requests) returns league
+      and league.round_at(index) == usual.round_at(index)
+  }
+
+  if League(players, grounds) returns usual
+      and usual.round_at(0) returns some(first)
+      and grants(first, requests) {
+    prove every player in requests { not usual.order.is_host(player) } by {
+      opening_side(usual, first, player)
+    }
+  }
+}
+
+spec fn grants(round: Round<Int>, requests: [Int]) -> Bool {
+  every player in requests { not is_home(round, player) }
+}
+
+// This covers the grounds' order too, and a request that's given twice.
+pub proof fn the_order_of_the_requests_is_ignored(
+  players: [Int],
+  grounds: [Ground],
+  shuffled: [Ground],
+  requests: [Int],
+  others: [Int],
+  index: Size,
+) {
+  require is_numbered(players), are_among(grounds, shuffled), are_among(shuffled, grounds)
+  require sharing.are_sound(players.size, shuffled, shuffled.size)
+  require every player in requests { others.has(player) },
+    every player in others { requests.has(player) }
+
+  claim if League.opening_away(players, grounds, requests) returns league {
+    League.opening_away(players, shuffled, others) returns other
+      and league.round_at(index) == other.round_at(index)
+  }
+
+  if League(players, grounds) returns league and League(players, shuffled) returns other {
+    same_sharers(league.sharers, other.sharers, grounds, shuffled)
+  }
+
+  if asking.find_askers(players.size, requests) returns asks
+      and asking.find_askers(players.size, others) returns same {
+    prove asks == same
+  }
+}
+
+pub proof fn a_lone_participant_may_ask(players: [Int], requests: [Int]) {
+  require players.size < 2, asking.are_listed(players.size, requests)
+
+  claim League.opening_away(players, [], requests) returns league and league.round_at(0) is none
 }
