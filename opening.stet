@@ -11,6 +11,9 @@ pub fn Order.opening_away(sharers: [Size], asks: [Bool]) -> Order? {
 
   claim if result is some(order) { order.keeps_apart(sharers) and order.spares(asks) }
   claim if Order.without_clashes(sharers).spares(asks) { result == Order.without_clashes(sharers) }
+  claim if result is some(order) {
+    order.moved() <= 2 * sharing.ground_count(sharers, sharers.size) + 2 * asker_count(asks)
+  }
 
   usual = Order.without_clashes(sharers)
   if usual.grants(asks) { return usual }
@@ -18,9 +21,15 @@ pub fn Order.opening_away(sharers: [Size], asks: [Bool]) -> Order? {
   var order = Order.unchanged(sharers.size)
   if sharers.size % 2 == 1 and find_closed_ground(sharers, asks) is some(position) {
     order.pair_all_and_rest(sharers, position)
+    proof two_are_spared(order, asks, position, sharers[position])
   } else {
+    prove order.unpaired(sharers, sharers.size) <= sharing.ground_count(sharers, sharers.size)
     order.pair_all(sharers)
+    prove order.refused_count(asks, asks.size) <= asker_count(asks)
   }
+
+  prove order.moved() + 2 * order.refused_count(asks, asks.size)
+    <= 2 * sharing.ground_count(sharers, sharers.size) + 2 * asker_count(asks)
 
   if order.send_away(sharers, asks) { order } else { none }
 }
@@ -57,11 +66,14 @@ fn Order.pair_all_and_rest(edit self, sharers: [Size], resting: Size) {
     if position < sharer and position != resting { @has_paired(position, sharer) }
   }
 
+  claim @moved() <= (old self).moved() + 2 * sharing.ground_count(sharers, sharers.size) + 4
+
   // Holding the last two places keeps other grounds out of them, and no pair takes place 0. So the
   // final exchange parts no sharers.
   last = sharers.size - 1
   @exchange(@places[sharers[resting]], last)
   @exchange(@places[resting], last - 1)
+  proof one_is_paired(self, sharers, resting)
   @pair_all(sharers)
   @exchange(last - 1, 0)
 }
@@ -91,12 +103,18 @@ fn Order.send_away(edit self, sharers: [Size], asks: [Bool]) -> Bool {
 
   claim @keeps_apart(sharers) and @uses_open_grounds(sharers, asks)
   claim result == @spares(asks)
+  claim @moved() <= (old self).moved() + 2 * (old self).refused_count(asks, asks.size)
 
   // Each search goes on from where the last one ended, so together they visit the field once.
   var searched: Size = 0
   for position, sharer in sharers {
     invariant @keeps_apart(sharers) and @uses_open_grounds(sharers, asks)
     invariant every done in 0..position { not @refuses(asks, done) }
+    invariant every other in 0..asks.size {
+      if @refuses(asks, other) { (old self).refuses(asks, other) }
+    }
+
+    invariant @moved() <= (old self).moved() + 2 * (old self).refused_count(asks, position)
 
     if not (asks[position] and @opens_at_home(position)) { continue }
     if sharer != position {
@@ -138,6 +156,15 @@ pub spec fn Order.is_host(self, position: Int) -> Bool {
 // Whether a participant asked, and yet opens at home.
 spec fn Order.refuses(self, asks: [Bool], position: Int) -> Bool {
   asks.get(position) == true and @is_host(position)
+}
+
+// Counts those who asked and yet open at home, of the positions below `end`.
+spec fn Order.refused_count(self, asks: [Bool], end: Int) -> Int {
+  range_list(0, end).count(position => @refuses(asks, position))
+}
+
+pub spec fn asker_count(asks: [Bool]) -> Int {
+  range_list(0, asks.size).count(position => asks.get(position) == true)
 }
 
 pub spec fn Order.spares(self, asks: [Bool]) -> Bool {

@@ -627,6 +627,25 @@ spec fn grants(round: Round<Int>, requests: [Int]) -> Bool {
   every player in requests { not is_home(round, player) }
 }
 
+pub proof fn at_most_two_more_change_places_for_each_request(
+  players: [Int],
+  grounds: [Ground],
+  requests: [Int],
+) {
+  require is_numbered(players)
+
+  // A position that's given twice counts once.
+  spec asker_count = range_list(0, players.size).count(player => requests.has(player))
+
+  claim if League.opening_away(players, grounds, requests) returns league {
+    league.order.moved() <= 2 * grounds.size + 2 * asker_count
+  }
+
+  if asking.find_askers(players.size, requests) returns asks {
+    prove order.asker_count(asks) == asker_count
+  }
+}
+
 // This covers the grounds' order too, and a request that's given twice.
 pub proof fn the_order_of_the_requests_is_ignored(
   players: [Int],
