@@ -15,6 +15,10 @@ pub fn Order.opening_away(sharers: [Size], asks: [Bool]) -> Order? {
     order.moved() <= 2 * sharing.ground_count(sharers, sharers.size) + 2 * asker_count(asks)
   }
 
+  claim if result is none {
+    every rival: List<Int> { not will_do(rival, sharers, asks) }
+  }
+
   usual = Order.without_clashes(sharers)
   if usual.grants(asks) { return usual }
 
@@ -31,7 +35,10 @@ pub fn Order.opening_away(sharers: [Size], asks: [Bool]) -> Order? {
   prove order.moved() + 2 * order.refused_count(asks, asks.size)
     <= 2 * sharing.ground_count(sharers, sharers.size) + 2 * asker_count(asks)
 
-  if order.send_away(sharers, asks) { order } else { none }
+  if order.send_away(sharers, asks) { return order }
+
+  proof nothing_will_do(order, sharers, asks)
+  none
 }
 
 // A ground is closed if both of its sharers ask. Returns the first participant who has such a
@@ -99,16 +106,24 @@ fn Order.grants(self, asks: [Bool]) -> Bool {
 // Exchanges each asker who's at home with a stand-in, and returns false if one can't be found.
 fn Order.send_away(edit self, sharers: [Size], asks: [Bool]) -> Bool {
   proved require sharing.is_mutual(sharers), asks.size == sharers.size, @keeps_apart(sharers)
-  proved require @uses_open_grounds(sharers, asks)
+  proved require @uses_open_grounds(sharers, asks), @spares_a_closed_ground(sharers, asks)
 
   claim @keeps_apart(sharers) and @uses_open_grounds(sharers, asks)
-  claim result == @spares(asks)
+  claim @spares_a_closed_ground(sharers, asks)
+  claim if result {
+    @spares(asks)
+  } else {
+    any position in 0..asks.size { @is_stuck(sharers, asks, position) }
+  }
+
   claim @moved() <= (old self).moved() + 2 * (old self).refused_count(asks, asks.size)
 
   // Each search goes on from where the last one ended, so together they visit the field once.
   var searched: Size = 0
   for position, sharer in sharers {
     invariant @keeps_apart(sharers) and @uses_open_grounds(sharers, asks)
+    invariant @spares_a_closed_ground(sharers, asks)
+    invariant every passed in 0..searched { not @can_stand_in(sharers, asks, passed) }
     invariant every done in 0..position { not @refuses(asks, done) }
     invariant every other in 0..asks.size {
       if @refuses(asks, other) { (old self).refuses(asks, other) }
@@ -190,4 +205,43 @@ spec fn Order.uses_open_grounds(self, sharers: [Size], asks: [Bool]) -> Bool {
 
 spec fn Order.can_stand_in(self, sharers: [Size], asks: [Bool], position: Int) -> Bool {
   sharers.get(position) == position and asks.get(position) == false and not @is_host(position)
+}
+
+// Whether an odd field that has any closed ground has given one of them the first and last places.
+spec fn Order.spares_a_closed_ground(self, sharers: [Size], asks: [Bool]) -> Bool {
+  sharers.size % 2 == 0
+    or (every position in 0..sharers.size { not is_closed(sharers, asks, position) })
+    or @positions.first() is some(resting)
+      and is_closed(sharers, asks, resting)
+      and @positions.last() == sharers[resting]
+}
+
+// Whether an asker opens at home, and has no stand-in.
+spec fn Order.is_stuck(self, sharers: [Size], asks: [Bool], position: Int) -> Bool {
+  @refuses(asks, position)
+    and (is_closed(sharers, asks, position)
+      or sharers.get(position) == position
+        and every other in 0..sharers.size { not @can_stand_in(sharers, asks, other) })
+}
+
+// Whether `list` has each position once.
+pub spec fn is_reordering(list: [Int], field: Int) -> Bool {
+  list.size == field
+    and list.all_distinct(position => position)
+    and (every position in list { 0 <= position < field })
+    and every position in 0..field { list.has(position) }
+}
+
+// Whether a reordered list keeps all sharers apart and grants every request.
+pub spec fn will_do(list: [Int], sharers: [Size], asks: [Bool]) -> Bool {
+  is_reordering(list, sharers.size)
+    and list.size <= Size.max_items()
+    and (every place, position in list {
+      not (asks.get(position) == true and circle.opens_at_home(list.size, place))
+    })
+    and every a, first in list {
+      every b, second in list {
+        if a != b and sharers.get(first) == second { are_apart(list.size, a, b) }
+      }
+    }
 }

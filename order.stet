@@ -2,7 +2,7 @@
 //
 // A position is an index in the caller's list, and a place is an index in the reordered list, which
 // is the one that the circle method is given.
-part opening, proofs/moves
+part opening, proofs/moves, proofs/stuck
 
 import ./circle
 import ./sharing

@@ -599,6 +599,35 @@ pub proof fn nobody_who_asked_opens_at_home(
   }
 }
 
+// Two cycles are enough to look at, since the rounds come back after that.
+pub proof fn requests_are_granted_if_any_reordering_will_do(
+  players: [Int],
+  grounds: [Ground],
+  requests: [Int],
+  rival: List<Int>,
+) {
+  require is_numbered(players), is_permutation(rival, players)
+  require sharing.are_sound(players.size, grounds, grounds.size),
+    asking.are_listed(players.size, requests)
+
+  claim if rounds(rival, cycles: 2) returns schedule
+      and has_no_clash(schedule, grounds)
+      and grants(schedule[0], requests) {
+    League.opening_away(players, grounds, requests) returns _
+  }
+
+  if rounds(rival, cycles: 2) returns schedule
+      and has_no_clash(schedule, grounds)
+      and grants(schedule[0], requests)
+      and sharing.find_sharers(players.size, grounds) returns sharers
+      and asking.find_askers(players.size, requests) returns asks {
+    permutation_is_reordering(rival, players)
+    rival_keeps_apart(players, rival, schedule, sharers, grounds)
+    rival_spares(rival, schedule[0], asks, requests)
+    prove order.will_do(rival, sharers, asks)
+  }
+}
+
 pub proof fn a_league_that_grants_every_request_is_kept(
   players: [Int],
   grounds: [Ground],
