@@ -24,9 +24,7 @@ pub fn find_askers(field: Size, requests: [Int]) -> List<Bool> fails RefusedRequ
   claim if succeeds { result.size == field and holds(result, requests) }
 
   var asks = List.filled(field, false)
-  for index, position in requests {
-    invariant are_listed(field, requests[..index]) and holds(asks, requests[..index])
-
+  for position in requests {
     if not 0 <= position < field { fail :not_in_list(position) }
     asks[position] = true
   }

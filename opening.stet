@@ -122,9 +122,11 @@ fn Order.send_away(edit self, sharers: [Size], asks: [Bool]) -> Bool {
   var searched: Size = 0
   for position, sharer in sharers {
     invariant @keeps_apart(sharers) and @uses_open_grounds(sharers, asks)
+
+    // Exchanges leave the two ends alone, and grant each request in turn.
     invariant @spares_a_closed_ground(sharers, asks)
-    invariant every passed in 0..searched { not @can_stand_in(sharers, asks, passed) }
     invariant every done in 0..position { not @refuses(asks, done) }
+    invariant every passed in 0..searched { not @can_stand_in(sharers, asks, passed) }
     invariant every other in 0..asks.size {
       if @refuses(asks, other) { (old self).refuses(asks, other) }
     }

@@ -621,10 +621,8 @@ pub proof fn requests_are_granted_if_any_reordering_will_do(
       and grants(schedule[0], requests)
       and sharing.find_sharers(players.size, grounds) returns sharers
       and asking.find_askers(players.size, requests) returns asks {
-    permutation_is_reordering(rival, players)
     rival_keeps_apart(players, rival, schedule, sharers, grounds)
     rival_spares(rival, schedule[0], asks, requests)
-    prove order.will_do(rival, sharers, asks)
   }
 }
 

@@ -10,12 +10,6 @@ proof fn opening_side(league: League<Int>, round: Round<Int>, player: Size) {
   hosting_in_league(league, 0, round, player)
 }
 
-proof fn permutation_is_reordering(rival: [Int], players: [Int]) {
-  require is_numbered(players), is_permutation(rival, players)
-
-  claim order.is_reordering(rival, players.size)
-}
-
 proof fn side_in_rival(rival: [Int], index: Size, round: Round<Int>, place: Size) {
   require 2 <= rival.size <= Size.max_items(), place < rival.size, round_at(rival, index) == round
 
@@ -48,7 +42,6 @@ proof fn rival_clashes(players: [Int], rival: [Int], schedule: [Round<Int>], a: 
   claim any round in schedule { is_home(round, rival[a]) and is_home(round, rival[b]) }
 
   if rounds(players, cycles: 2) returns ordinary {
-    rounds_follow_the_circle(players, 2)
     others_clash(ordinary, players.size, a, b)
     if ordinary.find_where(round => is_home(round, a) and is_home(round, b)) is some(index) {
       side_in_round(ordinary[index], circle.stage(players.size, index), a)

@@ -18,6 +18,7 @@ proof fn nothing_will_do(order: Order, sharers: [Size], asks: [Bool]) {
       if sharers[stuck] == stuck {
         one_host_short(order, sharers, asks, stuck, rival)
       } else {
+        // Two closed grounds can't both have the two ends.
         takes_both_ends(rival, sharers, asks, stuck)
         takes_both_ends(rival, sharers, asks, order.positions[0])
       }
@@ -32,18 +33,8 @@ proof fn takes_both_ends(rival: [Int], sharers: [Size], asks: [Bool], position: 
 
   claim rival.size % 2 == 1 and (rival[0] == position or rival[0] == sharers[position])
 
-  prove 0 <= position < sharers.size
-
   sharer = sharers[position]
   prove sharer < sharers.size and sharer != position and asks[position] and asks[sharer]
-  prove rival.has(position)
-  prove rival.has(sharer)
-  if rival.find(position) is some(a) and rival.find(sharer) is some(b) {
-    prove rival[a] == position and rival[b] == sharer
-    prove are_apart(rival.size, a, b)
-    prove not circle.opens_at_home(rival.size, a) and not circle.opens_at_home(rival.size, b)
-    prove rival.size % 2 == 1 and min(a, b) == 0
-  }
 }
 
 // The first round has `field / 2` places at home, and these two number them from 0.
