@@ -188,6 +188,13 @@ fn openings_by_search(orders: [List<Set<Int>>], grounds: [Ground]) -> Set<List<B
   found
 }
 
+// README.md's account of how many can ask.
+fn has_room(size: Size, grounds: [Ground], requests: [Int]) -> Bool {
+  closed = grounds.count(((a, b)) => requests.has(a) and requests.has(b))
+  unasked = grounds.count(((a, b)) => not requests.has(a) and not requests.has(b))
+  closed <= size % 2 and requests.size + unasked <= size.ceil_div(2)
+}
+
 test "any requests in a small field are granted, unless a search finds that no reordering will do" {
   size = each(0..=7)
   players = numbered(size)
@@ -196,7 +203,9 @@ test "any requests in a small field are granted, unless a search finds that no r
     openings = openings_by_search(orders, grounds)
     for chosen in 0..(1 << size) {
       requests = players.filter(player => (chosen >> player) % 2 == 1)
-      if openings.any(is_spared => requests.all(player => is_spared[player])) {
+      is_possible = openings.any(is_spared => requests.all(player => is_spared[player]))
+      expect is_possible == has_room(size, grounds, requests)
+      if is_possible {
         check_granted(size, grounds, requests)
       } else {
         expect refusal(size, grounds, requests) == :impossible
