@@ -84,6 +84,41 @@ fn main() {
 - A league borrows your list, and its results borrow from the league. So a function can return a
   league, but not the rounds of one that it made itself.
 
+## Asking to open away
+A club whose ground isn't ready can ask not to be at home in the first round. Give the positions of
+those who ask to `League.opening_away`, and each of them is away in that round, or has the bye.
+
+```stet
+import sport/round_robin
+
+fn main() {
+  clubs = ["Leeds", "York", "Hull", "Bath"]
+  league = round_robin.League.opening_away(clubs, grounds: [], requests: [0]) catch error {
+    Console.print("No fixtures: {error}")
+    return
+  }
+
+  // Leeds asked, so this begins with "Hull v Bath" and "York v Leeds".
+  for round in league.rounds(cycles: 2) {
+    for game in round.pairings { Console.print("{game.home} v {game.away}") }
+  }
+}
+```
+
+- It returns a `League` like any other, with the same calls, and its schedule is still the ordinary
+  one of a reordered list.
+- If `League(participants, grounds)` already grants every request, you get that league. Otherwise,
+  compared with your list, at most two participants change places for each ground and two for each
+  request.
+- The reordering doesn't depend on the cycles or on the order of the requests, and a position that's
+  given twice counts once.
+- A faulty ground is refused first, with `FaultyGround`. After that it fails with `RefusedRequests`:
+  `:not_in_list(position)` for the first position that isn't in the list, or else `:impossible` if
+  no reordering grants them all and keeps all sharers apart.
+- At most half the field, rounded up, can ask. Each shared ground uses up one of those places even
+  if neither sharer asks, and two if both do. Both can only ask in an odd field, where one gets the
+  bye, and then for just one ground.
+
 ## What's proved
 For every field of two or more, and any number of cycles (proved.stet):
 - Every pair meets exactly once in each cycle.
@@ -112,15 +147,27 @@ For a league of two or more participants numbered 0 to n - 1, with any grounds t
 - The league's `round_at` and `turns` agree with its `rounds`. A diary has every pairing that's
   played at its ground, and no other.
 
+With requests to open away, such a league still keeps sharers apart, plays the ordinary schedule of
+a reordered list, and has single rounds, turns and diaries that agree with its rounds. Also:
+- Nobody who asked is at home in the first round.
+- Requests for positions in the list are granted if any reordering at all has none of them at home
+  in the first round, and no clash in two cycles.
+- If the league without requests grants them all, the rounds are that league's. In any case, at most
+  two change places for each ground, and two for each participant who asked.
+- The order of the requests or the grounds, and repeating a request, make no difference to the
+  rounds.
+
 A league of any other type runs the same code, and a few are tested.
 
 For lists of Int, it's also proved that:
-- A league is refused exactly when a ground is faulty, and the failure has the right index, reason
-  and position.
+- A league fails with `FaultyGround` exactly when a ground is faulty, and the failure has the right
+  index, reason and position. Without requests, nothing else refuses a league.
+- With sound grounds, requests are refused as `:not_in_list` exactly when a position isn't in the
+  list, and the failure has the first such position.
 - Fewer than two participants are accepted, with any number of cycles, and get no rounds, no
-  turns and an empty diary.
-- `TooManyRounds` is the only other failure, comes exactly when there would be over 2^48 rounds, and
-  holds the right two numbers.
+  turns and an empty diary. A lone participant may ask to open away.
+- Apart from those refusals and `:impossible`, `TooManyRounds` is the only failure. It comes exactly
+  when there would be over 2^48 rounds, and holds the right two numbers.
 - Every call ends, and nothing panics, given memory and arguments that are in range.
 
 ## What's checked at run time
@@ -128,14 +175,16 @@ A `position` for `turns` or `diary` that isn't in the list panics, and so does a
 that doesn't fit a Size.
 
 ## What's only tested
-- The words of the two failures' messages.
+- The words of the failures' messages.
+- The count above of how many can ask, for fields of up to seven.
 - Which side each participant takes first, and the order of the pairings within a round, for fields
   of up to four.
 - Work is proportional to the pairings or turns that are returned. test/large.stet tries fields of
   3,000 in full, parts of a field of a million, rounds as late as 2^56, small fields over 500,000
   cycles, and empty results for a huge field or a huge number of cycles. It also tries leagues in
   which everyone shares, where making the league adds work for the size of the field: 3,000 in full,
-  and parts of a million. All of that takes a second or two, and a case fails after 5 s of CPU time.
-  So it catches work that grows with the wrong number, but not code that's just a few times slower.
+  and parts of a million. And it tries leagues of a million in which half ask to open away. All of
+  that takes a few seconds, and a case fails after 5 s of CPU time. So it catches work that grows
+  with the wrong number, but not code that's just a few times slower.
 - Memory is proportional to what's returned, and a league's to its field, for fields of up to 301
   over up to seven cycles.
