@@ -120,7 +120,11 @@ fn main() {
   bye, and then for just one ground.
 
 ## What's proved
-For every field of two or more, and any number of cycles (proved.stet):
+The rules for schedules are proved for participants numbered 0 to n - 1 (proved.stet). Without a
+league, any list of Text is proved to get the same schedule, position for position. Other types, and
+leagues of Text, run the same code, but are only tested, on a few types.
+
+For every field of two or more, and any number of cycles:
 - Every pair meets exactly once in each cycle.
 - Everyone is in each round exactly once, in a pairing or on the bye. An odd field gives everyone
   one bye per cycle, and an even field gives none.
@@ -134,10 +138,7 @@ For every field of two or more, and any number of cycles (proved.stet):
 - `turns` and `round_at` agree with `rounds`. However late the index, `round_at` gives the same
   round as it does at that point of the first two cycles.
 
-These are proved for participants numbered 0 to n - 1, and any list of Text is proved to get the
-same schedule, position for position. Other types run the same code, and a few are tested.
-
-For a league of two or more participants numbered 0 to n - 1, with any grounds that aren't faulty:
+For a league of two or more, with any grounds that aren't faulty:
 - It gets a whole schedule, and two sharers are never at home in the same round.
 - The schedule is the ordinary one of a list that has each participant once, and that list is the
   same for any number of cycles. So the rules above hold for it too.
@@ -147,28 +148,30 @@ For a league of two or more participants numbered 0 to n - 1, with any grounds t
 - The league's `round_at` and `turns` agree with its `rounds`. A diary has every pairing that's
   played at its ground, and no other.
 
-With requests to open away, such a league still keeps sharers apart, plays the ordinary schedule of
-a reordered list, and has single rounds, turns and diaries that agree with its rounds. Also:
+When some of that league ask to open away:
 - Nobody who asked is at home in the first round.
-- Requests for positions in the list are granted if any reordering at all has none of them at home
-  in the first round, and no clash in two cycles.
-- If the league without requests grants them all, the rounds are that league's. In any case, at most
-  two change places for each ground, and two for each participant who asked.
+- Sharers are still never at home together, and the schedule is still the ordinary one of a
+  reordered list. Single rounds, turns and diaries still agree with the rounds.
+- Requests are only refused as `:impossible` if every reordering puts someone who asked at home in
+  the first round, or has a clash within two cycles.
+- If the league without requests already grants them all, you get that league's rounds. In any case,
+  at most two change places for each ground, and two for each participant who asked.
 - The order of the requests or the grounds, and repeating a request, make no difference to the
   rounds.
 
-A league of any other type runs the same code, and a few are tested.
-
-For lists of Int, it's also proved that:
+On refusals and the smallest fields, for any list of Int:
 - A league fails with `FaultyGround` exactly when a ground is faulty, and the failure has the right
   index, reason and position. Without requests, nothing else refuses a league.
-- With sound grounds, requests are refused as `:not_in_list` exactly when a position isn't in the
-  list, and the failure has the first such position.
+- If no ground is faulty, requests are refused as `:not_in_list` exactly when a position isn't in
+  the list, and the failure has the first such position.
 - Fewer than two participants are accepted, with any number of cycles, and get no rounds, no
   turns and an empty diary. A lone participant may ask to open away.
 - Apart from those refusals and `:impossible`, `TooManyRounds` is the only failure. It comes exactly
   when there would be over 2^48 rounds, and holds the right two numbers.
 - Every call ends, and nothing panics, given memory and arguments that are in range.
+
+Your own program's `stet release` proves again that nothing in this package panics. For now that
+fails if you use a league from `League.opening_away`, so no release is built. See REVIEWS.md.
 
 ## What's checked at run time
 A `position` for `turns` or `diary` that isn't in the list panics, and so does a count or an index
@@ -187,4 +190,4 @@ that doesn't fit a Size.
   that takes a few seconds, and a case fails after 5 s of CPU time. So it catches work that grows
   with the wrong number, but not code that's just a few times slower.
 - Memory is proportional to what's returned, and a league's to its field, for fields of up to 301
-  over up to seven cycles.
+  over up to seven cycles. That's tested with Int alone. A pairing of Text takes twice as much.
