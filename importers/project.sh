@@ -1,0 +1,51 @@
+# Helpers for the scripts that ship code as a user would: as the only code of a new project that has
+# added the package. Those scripts start in the package's folder.
+set -eu
+
+work=$(mktemp -d)
+trap 'rm -rf "$work"' EXIT
+package=$PWD
+
+stop() {
+  echo "$title: $1" >&2
+  exit 1
+}
+
+# new_project TITLE FILE makes a project whose FILE is read from the input, and goes into it.
+new_project() {
+  title=$1
+  cd "$(mktemp -d "$work/XXXXXX")"
+  cp "$package/package.stet" .
+  mkdir -p "$(dirname "$2")"
+  sed 's|^import round_robin|import sport/round_robin|' >"$2"
+  stet add "$package" sport/round_robin >log 2>&1 || stop "$(cat log)"
+}
+
+# Releases the project, with any arguments for `stet release`.
+release() {
+  stet release "$@" >log 2>&1 || stop "$(cat log)"
+}
+
+# expect_output TEXT COMMAND...
+expect_output() {
+  expected=$1
+  shift
+  printed=$("$@") || stop "it failed, after printing: $printed"
+  [ "$printed" = "$expected" ] || stop "it printed: $printed"
+}
+
+# ship TITLE SOURCE OUTPUT [ARGUMENT...] releases a program and runs it. It does that as the program
+# stands, and again with `must not panic`.
+ship() {
+  name=$1 source=$2 output=$3
+  shift 3
+  for promise in "" "must not panic"; do
+    new_project "$name${promise:+, with $promise}" src/main.stet <<END
+$promise
+
+$source
+END
+    release
+    expect_output "$output" out/main "$@"
+  done
+}
