@@ -24,6 +24,9 @@ new_project() {
 # Releases the project, with any arguments for `stet release`.
 release() {
   stet release "$@" >log 2>&1 || stop "$(cat log)"
+
+  # A proof that assumes this is of no use to a program that has to show that it can't panic.
+  if grep "^Assumed.* return" log >&2; then stop "a proof assumes that the package returns"; fi
 }
 
 # expect_output TEXT COMMAND...

@@ -51,3 +51,6 @@ ship "A diary" "$(asking 'if clubs.is_empty() { return }
 free, Leeds v Hull, Leeds v Bath
 free, 0 v 2, 0 v 3
 free, Leeds v Hull, Leeds v Bath"
+
+ship "Every call" "$(cat "$package/importers/every_call.stet")" \
+  "$(yes "[3, 2, 2, 3, 6, 2, 2, 3, 3, 6, 2, 2, 3, 3] 2" | head -n 8)"
