@@ -170,8 +170,7 @@ On refusals and the smallest fields, for any list of Int:
   when there would be over 2^48 rounds, and holds the right two numbers.
 - Every call ends, and nothing panics, given memory and arguments that are in range.
 
-Your own program's `stet release` proves again that nothing in this package panics. For now that
-fails if you use a league from `League.opening_away`, so no release is built. See REVIEWS.md.
+Your own program's `stet release` proves again that nothing in this package panics.
 
 ## What's checked at run time
 A `position` for `turns` or `diary` that isn't in the list panics, and so does a count or an index

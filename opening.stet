@@ -35,6 +35,7 @@ pub fn Order.opening_away(sharers: [Size], asks: [Bool]) -> Order? {
   prove order.moved() + 2 * order.refused_count(asks, asks.size)
     <= 2 * sharing.ground_count(sharers, sharers.size) + 2 * asker_count(asks)
 
+  prove order.is_ready(sharers, asks)
   if order.send_away(sharers, asks) { return order }
 
   proof nothing_will_do(order, sharers, asks)
@@ -105,33 +106,46 @@ fn Order.grants(self, asks: [Bool]) -> Bool {
 
 // Exchanges each asker who's at home with a stand-in, and returns false if one can't be found.
 fn Order.send_away(edit self, sharers: [Size], asks: [Bool]) -> Bool {
-  proved require sharing.is_mutual(sharers), asks.size == sharers.size, @keeps_apart(sharers)
-  proved require @uses_open_grounds(sharers, asks), @spares_a_closed_ground(sharers, asks)
+  proved require sharing.is_mutual(sharers), asks.size == sharers.size, @places.size == sharers.size
 
-  claim @keeps_apart(sharers) and @uses_open_grounds(sharers, asks)
-  claim @spares_a_closed_ground(sharers, asks)
-  claim if result {
-    @spares(asks)
-  } else {
+  // This can't be a `proved require`, because it calls the circle's code. An importer's proofs
+  // would then assume that those calls return, and so couldn't rule out a panic.
+  spec was_ready = (old self).is_ready(sharers, asks)
+
+  claim if was_ready { @is_ready(sharers, asks) }
+  claim if was_ready and result { @spares(asks) }
+  claim if was_ready and not result {
     any position in 0..asks.size { @is_stuck(sharers, asks, position) }
   }
 
-  claim @moved() <= (old self).moved() + 2 * (old self).refused_count(asks, asks.size)
+  claim if was_ready {
+    @moved() <= (old self).moved() + 2 * (old self).refused_count(asks, asks.size)
+  }
 
   // Each search goes on from where the last one ended, so together they visit the field once.
   var searched: Size = 0
   for position, sharer in sharers {
-    invariant @keeps_apart(sharers) and @uses_open_grounds(sharers, asks)
+    invariant @places.size == sharers.size
 
     // Exchanges leave the two ends alone, and grant each request in turn.
-    invariant @spares_a_closed_ground(sharers, asks)
-    invariant every done in 0..position { not @refuses(asks, done) }
-    invariant every passed in 0..searched { not @can_stand_in(sharers, asks, passed) }
-    invariant every other in 0..asks.size {
-      if @refuses(asks, other) { (old self).refuses(asks, other) }
+    invariant if was_ready { @is_ready(sharers, asks) }
+    invariant if was_ready {
+      every done in 0..position { not @refuses(asks, done) }
     }
 
-    invariant @moved() <= (old self).moved() + 2 * (old self).refused_count(asks, position)
+    invariant if was_ready {
+      every passed in 0..searched { not @can_stand_in(sharers, asks, passed) }
+    }
+
+    invariant if was_ready {
+      every other in 0..asks.size {
+        if @refuses(asks, other) { (old self).refuses(asks, other) }
+      }
+    }
+
+    invariant if was_ready {
+      @moved() <= (old self).moved() + 2 * (old self).refused_count(asks, position)
+    }
 
     if not (asks[position] and @opens_at_home(position)) { continue }
     if sharer != position {
@@ -216,6 +230,13 @@ spec fn Order.spares_a_closed_ground(self, sharers: [Size], asks: [Bool]) -> Boo
     or @positions.first() is some(resting)
       and is_closed(sharers, asks, resting)
       and @positions.last() == sharers[resting]
+}
+
+// Whether the grounds are arranged so that one exchange grants any request that can be granted.
+spec fn Order.is_ready(self, sharers: [Size], asks: [Bool]) -> Bool {
+  @keeps_apart(sharers)
+    and @uses_open_grounds(sharers, asks)
+    and @spares_a_closed_ground(sharers, asks)
 }
 
 // Whether an asker opens at home, and has no stand-in.
