@@ -21,12 +21,17 @@ new_project() {
   stet add "$package" sport/round_robin >log 2>&1 || stop "$(cat log)"
 }
 
-# Releases the project, with any arguments for `stet release`.
+# Releases the project, with any arguments for `stet release`, and checks what that says it proved.
 release() {
-  stet release "$@" >log 2>&1 || stop "$(cat log)"
+  stet release -v "$@" >log 2>&1 || stop "$(cat log)"
 
   # A proof that assumes this is of no use to a program that has to show that it can't panic.
   if grep "^Assumed.* return" log >&2; then stop "a proof assumes that the package returns"; fi
+
+  # README.md promises that each of the package's guards is proved again, whatever the program.
+  if grep "^Packages can panic\|^can panic: deps/\|^deps/.*counted:" log >&2; then
+    stop "the package keeps guards that weren't proved"
+  fi
 }
 
 # expect_output TEXT COMMAND...

@@ -32,11 +32,6 @@ Round 4 at York and Bath's ground: Bath v Hull
 Round 5 at York and Bath's ground: York v Hull
 Round 6 at York and Bath's ground: Bath v York"
 
-example 2 >"$work/example"
-new_project "The report on shared grounds" src/main.stet <"$work/example"
-release
-if grep "Packages can panic" out/main.report >&2; then stop "it says that the package can panic"; fi
-
 ship "Asking to open away" "$(example 3)" "\
 Hull v Bath
 York v Leeds
