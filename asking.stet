@@ -21,7 +21,8 @@ pub fn find_askers(field: Size, requests: [Int]) -> List<Bool> fails RefusedRequ
 
   claim succeeds == are_listed(field, requests)
   claim if fails RefusedRequests(error) { is_first_unlisted(field, requests, error) }
-  claim if succeeds { result.size == field and holds(result, requests) }
+  claim if succeeds { result.size == field }
+  claim if succeeds { holds(result, requests) }
 
   var asks = List.filled(field, false)
   for position in requests {

@@ -37,10 +37,12 @@ pub fn never_clash(field: Size, a: Size, b: Size) -> Bool {
 }
 
 // Returns a position that's never at home together with this one. It pairs 1 with 2, 3 with 4 and
-// so on, which leaves 0 for an even field's center, and for nobody in an odd field.
+// so on, which leaves 0 for an even field's center. In an odd field 0 is nobody's counterpart, and
+// its own is its neighbor at the end of the list.
 pub fn counterpart(field: Size, position: Size) -> Size {
-  require 0 < position < field
+  require position < field
 
+  if position == 0 { return field - 1 }
   if position % 2 == 0 { position - 1 } else if position == field - 1 { 0 } else { position + 1 }
 }
 

@@ -7,8 +7,10 @@ part of order
 
 // `asks` says whether each participant asked to open away. Returns none if no order will do.
 pub fn Order.opening_away(sharers: [Size], asks: [Bool]) -> Order? {
-  proved require sharing.is_mutual(sharers), asks.size == sharers.size
+  require sharing.are_in_field(sharers), asks.size == sharers.size
+  proved require sharing.is_mutual(sharers)
 
+  claim if result is some(order) { order.places.size == sharers.size }
   claim if result is some(order) { order.keeps_apart(sharers) and order.spares(asks) }
   claim if Order.without_clashes(sharers).spares(asks) { result == Order.without_clashes(sharers) }
   claim if result is some(order) {
@@ -45,8 +47,10 @@ pub fn Order.opening_away(sharers: [Size], asks: [Bool]) -> Order? {
 // A ground is closed if both of its sharers ask. Returns the first participant who has such a
 // ground.
 fn find_closed_ground(sharers: [Size], asks: [Bool]) -> Size? {
-  proved require sharing.is_mutual(sharers), asks.size == sharers.size
+  require sharing.are_in_field(sharers), asks.size == sharers.size
+  proved require sharing.is_mutual(sharers)
 
+  claim if result is some(position) { position < sharers.size and sharers.size >= 2 }
   claim if result is some(position) {
     is_closed(sharers, asks, position) and position < sharers[position]
   }
@@ -65,7 +69,9 @@ fn find_closed_ground(sharers: [Size], asks: [Bool]) -> Size? {
 // Pairs up an odd field's grounds, but gives `resting` the first bye and its sharer the last place.
 // Those are the only two places that never clash and of which neither opens at home.
 fn Order.pair_all_and_rest(edit self, sharers: [Size], resting: Size) {
-  proved require sharing.is_mutual(sharers), @places.size == sharers.size, sharers.size % 2 == 1
+  require sharing.are_in_field(sharers), @places.size == sharers.size
+  require resting < sharers.size, sharers.size >= 2
+  proved require sharing.is_mutual(sharers), sharers.size % 2 == 1
   proved require sharing.shares_with_later(sharers, resting)
 
   claim @keeps_apart(sharers)
@@ -106,7 +112,8 @@ fn Order.grants(self, asks: [Bool]) -> Bool {
 
 // Exchanges each asker who's at home with a stand-in, and returns false if one can't be found.
 fn Order.send_away(edit self, sharers: [Size], asks: [Bool]) -> Bool {
-  proved require sharing.is_mutual(sharers), asks.size == sharers.size, @places.size == sharers.size
+  require sharing.are_in_field(sharers), asks.size == sharers.size, @places.size == sharers.size
+  proved require sharing.is_mutual(sharers)
 
   // This can't be a `proved require`, because it calls the circle's code. An importer's proofs
   // would then assume that those calls return, and so couldn't rule out a panic.
@@ -164,6 +171,7 @@ fn Order.send_away(edit self, sharers: [Size], asks: [Bool]) -> Bool {
 fn Order.find_stand_in(self, sharers: [Size], asks: [Bool], start: Size) -> Size? {
   require asks.size == sharers.size, @places.size == asks.size
 
+  claim if result is some(position) { position < sharers.size }
   claim if result is some(position) { @can_stand_in(sharers, asks, position) }
   claim every position in start..(result else sharers.size) {
     not @can_stand_in(sharers, asks, position)

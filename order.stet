@@ -2,6 +2,9 @@
 //
 // A position is an index in the caller's list, and a place is an index in the reordered list, which
 // is the one that the circle method is given.
+//
+// An importer's release only proves a guard again if it follows from a `where`, a `require` or a
+// short claim that stands alone. So sizes and ranges are stated that way, apart from the rules.
 part opening, proofs/moves, proofs/stuck
 
 import ./circle
@@ -9,18 +12,18 @@ import ./sharing
 
 // `positions` has the participant in each place, and `places` has the place of each participant.
 pub type Order { pub readonly positions: List<Size>, pub readonly places: List<Size> }
-  claim @positions.size == @places.size
-  claim every place, position in @positions {
-    position < @places.size and @places[position] == place
-  }
-  claim every position, place in @places {
-    place < @positions.size and @positions[place] == position
-  }
+  where positions.size == places.size,
+    positions.all(position => position < places.size),
+    places.all(place => place < positions.size)
+  claim every place, position in @positions { @places[position] == place }
+  claim every position, place in @places { @positions[place] == position }
 
 // `sharers` has each participant's sharer, or the participant itself if it doesn't share.
 pub fn Order.without_clashes(sharers: [Size]) -> Order {
+  require sharing.are_in_field(sharers)
   proved require sharing.is_mutual(sharers)
 
+  claim result.places.size == sharers.size
   claim result.keeps_apart(sharers)
   claim result.moved() <= 2 * sharing.ground_count(sharers, sharers.size)
   claim if is_clash_free(sharers) {
@@ -35,7 +38,8 @@ pub fn Order.without_clashes(sharers: [Size]) -> Order {
 fn Order.unchanged(field: Size) -> Order {
   require field <= Size.max_items()
 
-  claim result.positions.size == field and result.moved() == 0
+  claim result.positions.size == field
+  claim result.moved() == 0
   claim every place, position in result.positions { position == place }
 
   unchanged = List<Size>.filled_by(field, position => position)
@@ -44,7 +48,7 @@ fn Order.unchanged(field: Size) -> Order {
 
 // Whether the ordinary schedule ever has two sharers at home in one round.
 fn has_clash(sharers: [Size]) -> Bool {
-  proved require sharing.is_mutual(sharers)
+  require sharing.are_in_field(sharers)
 
   claim result == not is_clash_free(sharers)
 
@@ -57,9 +61,11 @@ fn has_clash(sharers: [Size]) -> Bool {
 
 // Makes the places of each ground's two sharers counterparts.
 fn Order.pair_all(edit self, sharers: [Size]) {
-  proved require sharing.is_mutual(sharers), @places.size == sharers.size
+  require sharing.are_in_field(sharers), @places.size == sharers.size
+  proved require sharing.is_mutual(sharers)
 
-  claim @places.size == sharers.size and @has_paired_all(sharers, sharers.size)
+  claim @places.size == sharers.size
+  claim @has_paired_all(sharers, sharers.size)
   claim @has_kept_pairs(old self, sharers)
   claim @moved() <= (old self).moved() + 2 * (old self).unpaired(sharers, sharers.size)
 

@@ -107,7 +107,10 @@ pub type League<T> {
   internal readonly sharers: List<Size>,
   internal readonly order: Order,
 }
-  claim @sharers.size == @participants.size and sharing.is_mutual(@sharers)
+  where sharers.size == participants.size,
+    order.places.size == participants.size,
+    sharing.are_in_field(sharers)
+  claim sharing.is_mutual(@sharers)
   claim @order.keeps_apart(@sharers)
 
 // Each ground is two positions in `participants`. Fails for the first ground that's faulty.
@@ -244,8 +247,13 @@ fn round_count(participant_count: Size, cycles: Size) -> Size fails TooManyRound
   fail TooManyRounds { cycles, rounds_per_cycle: length }
 }
 
-// `position_at` says which participant has each place in the order that the circle goes by.
-fn build_round<T>(participants: [T], index: Size, position_at: pure fn(Size) -> Size) -> Round<T> {
+// `position_at` says which participant has each place in the order that the circle goes by. This
+// and `build_turn` are inline so that their guards are proved from what each caller knows of it.
+inline fn build_round<T>(
+  participants: [T],
+  index: Size,
+  position_at: pure fn(Size) -> Size,
+) -> Round<T> {
   require participants.size >= 2
 
   stage = circle.stage(participants.size, index)
@@ -263,7 +271,7 @@ fn build_round<T>(participants: [T], index: Size, position_at: pure fn(Size) -> 
   }
 }
 
-fn build_turn<T>(
+inline fn build_turn<T>(
   participants: [T],
   place: Size,
   index: Size,

@@ -28,7 +28,8 @@ pub fn find_sharers(field: Size, grounds: [Ground]) -> List<Size> fails FaultyGr
 
   claim succeeds == are_sound(field, grounds, grounds.size)
   claim if fails FaultyGround(error) { is_first_fault(field, grounds, error) }
-  claim if succeeds { result.size == field and is_mutual(result) }
+  claim if succeeds { result.size == field and are_in_field(result) }
+  claim if succeeds { is_mutual(result) }
   claim if succeeds { holds(result, grounds, grounds.size) }
   claim if succeeds { ground_count(result, field) == grounds.size }
 
@@ -66,6 +67,9 @@ pub fn find_sharers(field: Size, grounds: [Ground]) -> List<Size> fails FaultyGr
 
   sharers
 }
+
+// Whether each sharer is a position in the list. This is the part of `is_mutual` that guards need.
+pub fn are_in_field(sharers: [Size]) -> Bool { sharers.all(sharer => sharer < sharers.size) }
 
 // The rest of this file is only for proofs.
 
