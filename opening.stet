@@ -6,7 +6,7 @@
 part of order
 
 // `asks` says whether each participant asked to open away. Returns none if no order will do.
-pub fn Order.opening_away(sharers: [Size], asks: [Bool]) -> Order? {
+internal fn Order.opening_away(sharers: [Size], asks: [Bool]) -> Order? {
   require sharing.are_in_field(sharers), asks.size == sharers.size
   proved require sharing.is_mutual(sharers)
 

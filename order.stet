@@ -18,8 +18,9 @@ pub type Order { pub readonly positions: List<Size>, pub readonly places: List<S
   claim every place, position in @positions { @places[position] == place }
   claim every position, place in @places { @positions[place] == position }
 
-// `sharers` has each participant's sharer, or the participant itself if it doesn't share.
-pub fn Order.without_clashes(sharers: [Size]) -> Order {
+// `sharers` has each participant's sharer, or the participant itself if it doesn't share. This and
+// `opening_away` aren't `pub`, or each importer's release would prove their `proved require` again.
+internal fn Order.without_clashes(sharers: [Size]) -> Order {
   require sharing.are_in_field(sharers)
   proved require sharing.is_mutual(sharers)
 

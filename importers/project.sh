@@ -29,7 +29,7 @@ release() {
   if grep "^Assumed.* return" log >&2; then stop "a proof assumes that the package returns"; fi
 
   # README.md promises that each of the package's guards is proved again, whatever the program.
-  if grep "^Packages can panic\|^can panic: deps/\|^deps/.*counted:" log >&2; then
+  if grep "^Packages can panic\|^can panic: deps/\|^deps/.*\(counted:\|may panic\)" log >&2; then
     stop "the package keeps guards that weren't proved"
   fi
 }
