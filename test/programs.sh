@@ -54,3 +54,9 @@ free, Leeds v Hull, Leeds v Bath"
 
 ship "Every call" "$(cat "$package/importers/every_call.stet")" \
   "$(yes "[3, 2, 2, 3, 6, 2, 2, 3, 3, 6, 2, 2, 3, 3] 2" | head -n 8)"
+
+ship "A typed position" "$(cat "$package/importers/typed_position.stet")" "\
+There's no club 4
+There's no club -1
+York v Bath, Bath v Leeds, York v Leeds
+at home to Bath, away to Hull, at home to Leeds" 4 -1 1
