@@ -119,6 +119,7 @@ pub fn League.new(participants: [T], grounds: [Ground]) -> League<T> fails Fault
 
   claim succeeds == sharing.are_sound(participants.size, grounds, grounds.size)
   claim if fails FaultyGround(error) { sharing.is_first_fault(participants.size, grounds, error) }
+  claim if succeeds { result.participant_count() == participants.size }
   claim terminates
 
   sharers = sharing.find_sharers(participants.size, grounds)
@@ -147,6 +148,7 @@ pub fn League.opening_away(participants: [T], grounds: [Ground], requests: [Int]
     }
   }
 
+  claim if succeeds { result.participant_count() == participants.size }
   claim terminates
 
   sharers = sharing.find_sharers(participants.size, grounds)

@@ -13,6 +13,12 @@ fn use_league<T>(league: League<T>) -> List<Size> {
   [rounds.size, round.pairings.size, rounds[0].pairings.size]
 }
 
+// This takes any league at all, and the check is all that it knows of the position.
+fn use_position<T>(league: League<T>, position: Int) -> List<Size> {
+  if not 0 <= position < league.participant_count() { return [] }
+  [league.turns(position).size, league.diary(position).size]
+}
+
 fn use_all<T>(participants: [T]) {
   if participants.size != 4 { return }
 
@@ -31,6 +37,10 @@ fn use_all<T>(participants: [T]) {
   asking = League.opening_away(participants, grounds: [(1, 3)], requests: [0])
   last_round = asking.rounds()[2]
   sizes += use_league(asking) + [asking.turns(3).size, asking.diary(3).size]
+  for league in [sharing, asking] {
+    for position in [-1, 3, 4] { sizes += use_position(league, position) }
+  }
+
   Console.print("{sizes} {last_round.pairings.size}")
 }
 

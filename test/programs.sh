@@ -53,7 +53,7 @@ free, 0 v 2, 0 v 3
 free, Leeds v Hull, Leeds v Bath"
 
 ship "Every call" "$(cat "$package/importers/every_call.stet")" \
-  "$(yes "[3, 2, 2, 3, 6, 2, 2, 3, 3, 6, 2, 2, 3, 3] 2" | head -n 8)"
+  "$(yes "[3, 2, 2, 3, 6, 2, 2, 3, 3, 6, 2, 2, 3, 3, 3, 3, 3, 3] 2" | head -n 8)"
 
 ship "A typed position" "$(cat "$package/importers/typed_position.stet")" "\
 There's no club 4
