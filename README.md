@@ -65,6 +65,7 @@ fn main() {
 | Call | What it returns |
 |-|-|
 | `League(participants, grounds)` | The league, or it fails with `FaultyGround`. Its work and memory follow the size of the field, so make it once. |
+| `league.participant_count()` | How many participants are in its list. A bye isn't one. |
 | `league.rounds(cycles = 1)` | Every round, as `rounds` gives them. |
 | `league.round_at(index)` | One round, as `round_at` gives it. |
 | `league.turns(position, cycles = 1)` | One participant's schedule, as `turns` gives it. |
@@ -81,6 +82,8 @@ fn main() {
 - Memory, `TooManyRounds`, fields of fewer than two and a `position` that isn't in the list are as
   above, and `diary` treats them as `turns` does. A league takes 24 bytes for each participant, and
   a diary 24 for each round.
+- If a position comes from outside, test `0 <= position < league.participant_count()` before you
+  call `turns` or `diary`. That's all that `must not panic` needs, wherever the league was made.
 - A league borrows your list, and its results borrow from the league. So a function can return a
   league, but not the rounds of one that it made itself.
 

@@ -157,6 +157,9 @@ pub fn League.opening_away(participants: [T], grounds: [Ground], requests: [Int]
   League { participants, order: reordered, sharers }
 }
 
+// Returns the size of the league's list, so `turns` and `diary` accept any position below this.
+pub fn League.participant_count(self) -> Size { @participants.size }
+
 // Returns every round in order, as `rounds` does.
 pub fn League.rounds(self, cycles: Size = 1) -> List<Round<T>> fails TooManyRounds {
   spec count = cycles * rounds_per_cycle(@participants.size)
@@ -186,7 +189,7 @@ pub fn League.round_at(self, index: Size) -> Round<T>? {
 
 // Returns the schedule of the participant at `position` in the caller's list, as `turns` does.
 pub fn League.turns(self, position: Size, cycles: Size = 1) -> List<Turn<T>> fails TooManyRounds {
-  require position < @participants.size
+  require position < @participant_count()
 
   spec count = cycles * rounds_per_cycle(@participants.size)
 
@@ -205,7 +208,7 @@ pub fn League.turns(self, position: Size, cycles: Size = 1) -> List<Turn<T>> fai
 // has the pairing that's played there, whichever sharer is the host, or none if the ground is free.
 pub fn League.diary(self, position: Size, cycles: Size = 1) -> List<Pairing<T>?>
     fails TooManyRounds {
-  require position < @participants.size
+  require position < @participant_count()
 
   spec count = cycles * rounds_per_cycle(@participants.size)
 
