@@ -20,3 +20,20 @@ $1"
 
 library opener python rust js
 expect_output "Hull v Bath, York v Leeds" call 'print(lib.first_round(clubs, [0]))'
+
+# refusal CALL FIELDS prints the message of the failure that a call raises, and then some of its
+# contents, where the failure is `error`.
+refusal() {
+  call "try: lib.$1
+except lib.Failed as error: print(error); print($2)"
+}
+
+library refusals python rust
+
+expect_output "ground 0 is refused, because position 3 is given twice
+FaultyGround 0 same_twice 3" refusal 'check_grounds(clubs, [(3, 3)])' \
+  'type(error).__name__, error.index, error.reason, error.position'
+
+expect_output "the requests to open away are refused, because they can't all be granted
+True impossible" refusal 'check_requests(clubs, [0, 1, 2])' \
+  'isinstance(error, lib.RefusedRequests), error.name'
