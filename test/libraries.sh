@@ -37,3 +37,14 @@ FaultyGround 0 same_twice 3" refusal 'check_grounds(clubs, [(3, 3)])' \
 expect_output "the requests to open away are refused, because they can't all be granted
 True impossible" refusal 'check_requests(clubs, [0, 1, 2])' \
   'isinstance(error, lib.RefusedRequests), error.name'
+
+# Only Stet can use a generic type. Every other public one has to be in the library that tries them.
+library types python rust js c
+for type in $(sed -nE 's/^pub (type|data) ([A-Za-z]+) .*/\2/p' "$package/round_robin.stet"); do
+  grep -q ": $type," types.stet || stop "it leaves out $type"
+done
+
+# None of that may come from opening up the modules that do the work.
+title="The package's modules"
+[ "$(cd "$package" && grep -l '^pub module' ./*.stet)" = ./round_robin.stet ] \
+  || stop "round_robin.stet isn't the only public one"
