@@ -3,6 +3,9 @@
 //
 // Participants are told apart by their positions in the list, and are never compared or copied, so
 // they can be of any type. The results borrow them from the list.
+//
+// Each type that a caller sees is declared here. A library for Python or Rust can't pass on a type
+// from a private module, even through an alias.
 
 pub module
 
@@ -95,10 +98,40 @@ pub fn rounds_per_cycle(participant_count: Size) -> Size {
   if participant_count < 2 { 0 } else { circle.cycle_length(participant_count) }
 }
 
-pub type Ground = sharing.Ground
-pub type GroundFault = sharing.GroundFault
-pub type FaultyGround = sharing.FaultyGround
-pub type RefusedRequests = asking.RefusedRequests
+// The positions of two participants who share a ground. People type these in, so any Int may come.
+pub type Ground = (Int, Int)
+
+pub type GroundFault = not_in_list | same_twice | already_in_a_ground
+
+// The first faulty ground, where `index` counts from 0. If both of its positions are at fault,
+// `position` is the first.
+pub data FaultyGround { index: Size, reason: GroundFault, position: Int }
+
+FaultyGround is Shown {
+  fn text(self) -> Text {
+    fault = match @reason {
+      :not_in_list => "is not in the list"
+      :same_twice => "is given twice"
+      :already_in_a_ground => "is already in an earlier ground"
+    }
+
+    "ground {@index} is refused, because position {@position} {fault}"
+  }
+}
+
+// `not_in_list` holds the first position given that isn't in the list.
+pub type RefusedRequests = not_in_list(Int) | impossible
+
+RefusedRequests is Shown {
+  fn text(self) -> Text {
+    reason = match self {
+      :not_in_list(position) => "position {position} is not in the list"
+      :impossible => "they can't all be granted"
+    }
+
+    "the requests to open away are refused, because {reason}"
+  }
+}
 
 // Participants, some of whom share a ground. Its schedule is the ordinary one of a reordered list,
 // in which two sharers are never at home in the same round.
