@@ -34,8 +34,8 @@ demo/main.stet prints a league's fixtures, a mentor's diary and a shared ground'
 - Fewer than two participants have no rounds and no turns, and `round_at` returns none.
 - `rounds` and `turns` build their whole result in memory, and running out of it stops the program.
   So limit both the field and the cycles if they come from outside, or make the call in
-  `tasks.isolated` with a limit on memory. A pairing or a turn takes 16 bytes, so one cycle of
-  `rounds` for 10,000 participants takes 800 MB. `round_at` gives the same rounds one at a time.
+  `tasks.isolated` with a limit on memory, which "Working out the memory" below gives. `round_at`
+  gives the same rounds one at a time.
 - `rounds` and `turns` fail with `TooManyRounds` only past the 2^48 items that a list can hold, and
   memory runs out long before that. The failure has the `cycles` that you asked for and the field's
   `rounds_per_cycle`.
@@ -80,8 +80,7 @@ fn main() {
   given, if both are), and the first `reason` that applies: `:not_in_list`, `:same_twice` or
   `:already_in_a_ground`. So three can't share, and a ground can't be given twice.
 - Memory, `TooManyRounds`, fields of fewer than two and a `position` that isn't in the list are as
-  above, and `diary` treats them as `turns` does. A league takes 24 bytes for each participant, and
-  a diary 24 for each round.
+  above, and `diary` treats them as `turns` does.
 - If a position comes from outside, test `0 <= position < league.participant_count()` before you
   call `turns` or `diary`. That's all that `must not panic` needs, wherever the league was made.
 - A league borrows your list, and its results borrow from the league. So a function can return a
@@ -121,6 +120,33 @@ fn main() {
 - At most half the field, rounded up, can ask. Each shared ground uses up one of those places even
   if neither sharer asks, and two if both do. Both can only ask in an odd field, where one gets the
   bye, and then for just one ground.
+
+## Working out the memory
+A schedule has `cycles * rounds_per_cycle(n)` rounds for n participants, and each round has `n / 2`
+pairings, rounded down. Allow this many bytes:
+
+| Participants | A round | A pairing | A turn | A diary's entry |
+|-|-|-|-|-|
+| Numbers | 48 | 24 | 17 | 28 |
+| Names | 48 | 48 | 32 | 48 |
+
+1. For `rounds`, count each round and each of its pairings, and for `round_at` those of one round.
+   For `turns` count a turn for each round, and for `diary` an entry for each round.
+2. If you make a league, add 32 bytes for each participant, whatever its grounds and requests.
+3. Add 4 MB.
+
+So one cycle for 10,000 names needs a limit of 9,999 × (48 + 5,000 × 48) bytes + 4 MB, which is
+2,404 MB. Four numbers over a million cycles need 3,000,000 × (48 + 2 × 24) bytes + 4 MB, or 292 MB.
+
+- Numbers are Int or F64, and names are Text or Str of any length. A limit for those is enough, and
+  if it's over 100 MB it's at most twice what the call needs.
+- For other kinds, these are enough but may be generous. Use the row for numbers for a smaller
+  number, and the row for names for a list, or a record that holds a Text or a List. Anything else,
+  such as a record of numbers, may be copied into the result. So multiply the row for numbers by its
+  size in 8-byte words, counting one for each number and optional, and two for a Str or an i128.
+- This is for the call in a native program, as `tasks.isolated` counts it. Your list, and whatever
+  you make from the result, are extra. A limit on the whole process has to cover those too, and
+  Stet starts to stop work when three quarters of that limit is in use, or later.
 
 ## What's proved
 The rules for schedules are proved for participants numbered 0 to n - 1 (proved.stet). Without a
