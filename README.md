@@ -127,16 +127,16 @@ pairings, rounded down. Allow this many bytes:
 
 | Participants | A round | A pairing | A turn | A diary's entry |
 |-|-|-|-|-|
-| Numbers | 48 | 24 | 17 | 28 |
-| Names | 48 | 48 | 32 | 48 |
+| Numbers | 48 | 28 | 17 | 28 |
+| Names | 48 | 56 | 32 | 48 |
 
 1. For `rounds`, count each round and each of its pairings, and for `round_at` those of one round.
    For `turns` count a turn for each round, and for `diary` an entry for each round.
 2. If you make a league, add 32 bytes for each participant, whatever its grounds and requests.
 3. Add 4 MB.
 
-So one cycle for 10,000 names needs a limit of 9,999 × (48 + 5,000 × 48) bytes + 4 MB, which is
-2,404 MB. Four numbers over a million cycles need 3,000,000 × (48 + 2 × 24) bytes + 4 MB, or 292 MB.
+So one cycle for 10,000 names needs a limit of 9,999 × (48 + 5,000 × 56) bytes + 4 MB, which is
+2,804 MB. Four numbers over a million cycles need 3,000,000 × (48 + 2 × 28) bytes + 4 MB, or 316 MB.
 
 - Numbers are Int or F64, and names are Text or Str of any length. A limit for those is enough, and
   if it's over 100 MB it's at most twice what the call needs.

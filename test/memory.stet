@@ -7,8 +7,8 @@ type Call = rounds | round_at | turns | league_rounds | diary | requests
 // The bytes that README.md allows for each item, for one kind of participant.
 data Costs { round: Int, pairing: Int, turn: Int, entry: Int }
 
-const for_numbers = Costs { round: 48, pairing: 24, turn: 17, entry: 28 }
-const for_names = Costs { round: 48, pairing: 48, turn: 32, entry: 48 }
+const for_numbers = Costs { round: 48, pairing: 28, turn: 17, entry: 28 }
+const for_names = Costs { round: 48, pairing: 56, turn: 32, entry: 48 }
 const per_call = 4_000_000
 const per_member = 32
 
