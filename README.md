@@ -199,7 +199,17 @@ On refusals and the smallest fields, for any list of Int:
   when there would be over 2^48 rounds, and holds the right two numbers.
 - Every call ends, and nothing panics, given memory and arguments that are in range.
 
-Your own program's `stet release` proves again that nothing in this package panics.
+A league's `participant_count` is the size of the list that it was made from.
+
+## Shipping your program
+- Your own `stet release` proves again that nothing panics in the parts of this package that you
+  call, given memory. So its report has no line that says "Packages can panic". It doesn't prove the
+  rules for schedules again, and says that it trusts the package's claims. `stet prove deps` proves
+  them.
+- A position that you haven't checked counts as a guard in your own code. Once you check it, your
+  program can say `must not panic`.
+- A library for another language, such as a wheel or a crate, can fail with `FaultyGround`,
+  `RefusedRequests` and `TooManyRounds` as they are.
 
 ## What's checked at run time
 A `position` for `turns` or `diary` that isn't in the list panics, and so does a count or an index
@@ -218,4 +228,10 @@ that doesn't fit a Size.
   that takes a few seconds, and a case fails after 5 s of CPU time. So it catches work that grows
   with the wrong number, but not code that's just a few times slower.
 - Memory is proportional to what's returned, and a league's to its field, for fields of up to 301
-  over up to seven cycles. That's tested with Int alone. A pairing of Text takes twice as much.
+  over up to seven cycles. That's tested with Int alone.
+- The limits on memory. test/memory.stet runs each call under its limit in `tasks.isolated`, for
+  names and numbers in ten sizes of field, and for five other kinds in two. The peaks of whole
+  processes were only measured by hand, on 64-bit Linux.
+- That programs and libraries which use the package can be released, and what their reports say.
+  Scripts in test/ release the examples above and those in importers/, which make every call for
+  eight kinds of participant.

@@ -1,4 +1,6 @@
 # Reviews
+The three bugs below have since been fixed, and so have both points in the second review's "For the
+owner to decide".
 
 ## 2027-01-06, of 0cc39d3
 I found two bugs, and no wrong schedule.
