@@ -20,8 +20,8 @@ None.
     1 to 9 still hold.
 11. Requests are refused as impossible only when no reordering will do. One that breaks rule 8, in
     any cycle, won't do.
-12. Whichever of the package's calls I use, with positions that I've checked, the package never stops
-    my program's release, even if my program must not panic.
+12. Whichever of the package's calls I use, with positions that I've checked, the package never
+    stops my program's release, even if my program must not panic.
 13. A memory limit that I work out from README.md is enough.
 
 ## Other rules that a user would notice
