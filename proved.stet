@@ -422,8 +422,6 @@ pub proof fn a_league_plays_the_ordinary_schedule_of_a_reordered_list(
       and round_at(players, index) returns some(ordinary) {
     is_reordered(round, ordinary, list)
   }
-
-  count_single(list, position => position == player, league.order.places[player])
 }
 
 pub proof fn at_most_two_change_places_for_each_ground(players: [Int], grounds: [Ground]) {
@@ -451,7 +449,6 @@ pub proof fn a_draw_without_a_clash_is_kept(players: [Int], grounds: [Ground], i
   if League(players, grounds) returns league
       and rounds(players, cycles: 2) returns ordinary
       and has_no_clash(ordinary, grounds) {
-    rounds_follow_the_circle(players, 2)
     prove order.is_clash_free(league.sharers) by {
       no_clash_is_missed(ordinary, league.sharers, grounds)
     }
@@ -534,7 +531,6 @@ pub proof fn a_diary_agrees_with_the_rounds(
 
   if league.rounds(cycles) returns schedule and index < schedule.size {
     sharer = league.sharers[player]
-    who_uses_a_ground(league.sharers, grounds, player)
     diary_entry(league, cycles, player, index)
     hosting_in_league(league, index, schedule[index], player)
     hosting_in_league(league, index, schedule[index], sharer)

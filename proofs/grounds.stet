@@ -48,14 +48,6 @@ proof fn diary_entry(league: League<Int>, cycles: Size, player: Size, index: Siz
   }
 }
 
-proof fn who_uses_a_ground(sharers: [Size], grounds: [Ground], player: Size) {
-  require sharing.holds(sharers, grounds, grounds.size), player < sharers.size
-
-  claim every host: Int {
-    uses_ground_of(grounds, host, player) == (host == player or host == sharers[player])
-  }
-}
-
 proof fn never_home_together(
   league: League<Int>,
   index: Size,
