@@ -1,11 +1,7 @@
 import sim
 import tasks
-
-// Writes a round as "AB CD (E)", where A and C are at home and E has the bye.
-fn written(round: Round<Char>) -> Text {
-  pairings = round.pairings.map(pairing => "{pairing.home}{pairing.away}").join(" ")
-  if round.bye is some(resting) { "{pairings} ({resting})" } else { pairings }
-}
+import ./tests/helpers { repeaters, turn_by_search, written }
+import ./tests/numbered { numbered }
 
 fn fixtures(letters: Str, cycles: Size = 1) -> List<Text> {
   rounds(letters.char_list(), cycles).map(written)
@@ -94,8 +90,6 @@ test refusal {
 
 const largest_field = 33
 
-fn numbered(size: Size) -> List<Int> { List.filled_by(size, position => position) }
-
 fn unordered(a: Int, b: Int) -> (Int, Int) { (min(a, b), max(a, b)) }
 
 // Returns the last of `number` cycles.
@@ -139,21 +133,6 @@ test "an odd field gives everyone one bye per cycle, and an even field none" {
   expect byes.sorted() == if players.size % 2 == 1 { players } else { [] }
 }
 
-// Lists a participant each time that it takes the same side as in its previous meeting.
-fn repeaters(schedule: [Round<Int>]) -> List<Int> {
-  var was_home = Map<Int, Bool>(), found = List<Int>()
-  for round in schedule {
-    for pairing in round.pairings {
-      if was_home.get(pairing.home) == true { found.push(pairing.home) }
-      if was_home.get(pairing.away) == false { found.push(pairing.away) }
-      was_home[pairing.home] = true
-      was_home[pairing.away] = false
-    }
-  }
-
-  found
-}
-
 test "a side is repeated as rarely as possible, and new cycles keep that minimum" {
   size = each(2..=largest_field)
   cycles = each(1..=4)
@@ -180,15 +159,6 @@ test "each further cycle replays the previous one backwards with sides swapped" 
 test "a round is the same alone as in the whole schedule" {
   players = numbered(each(2..=largest_field))
   for index, round in rounds(players, cycles: 3) { expect round_at(players, index) == round }
-}
-
-fn turn_by_search(round: Round<Int>, player: Int) -> Turn<Int> {
-  for pairing in round.pairings {
-    if pairing.home == player { return :home(pairing.away) }
-    if pairing.away == player { return :away(pairing.home) }
-  }
-
-  :bye
 }
 
 test "a participant's own schedule agrees with the rounds" {

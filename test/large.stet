@@ -2,13 +2,12 @@
 // fails a check that goes over its limit on CPU time.
 import round_robin { FaultyGround, Ground, League, RefusedRequests, TooManyRounds }
 import tasks
+import ../tests/numbered { numbered }
 
 // The slowest check takes about a fiftieth of this, which leaves room for a slower machine.
 const cpu_limit = 5s
 
 const largest_size: Size = 1 << 56
-
-fn numbered(size: Size) -> List<Int> { List.filled_by(size, position => position) }
 
 fn check(holds: Bool, rule: Str) {
   if holds { return }

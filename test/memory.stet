@@ -1,6 +1,7 @@
 // Works out limits on memory as README.md says to, and runs the calls under them.
 import round_robin { League }
 import tasks
+import ../tests/numbered { numbered }
 
 type Call = rounds | round_at | turns | league_rounds | diary | requests
 
@@ -133,20 +134,18 @@ fn check_other_kind<T>(costs: Costs, make: fn(Size) -> T) {
 data Club { name: Text, results: [Int; 20] }
 data Seed { rank: Int, points: Int, rating: F64 }
 
-fn numbers(field: Size) -> List<Int> { List.filled_by(field, position => position) }
-
 fn names(field: Size) -> List<Text> { List.filled_by(field, position => "Club {position}") }
 
 fn main() {
   check(names(3000), for_names, :rounds, cycles: 1)
-  check(numbers(3000), for_numbers, :rounds, cycles: 1)
+  check(numbered(3000), for_numbers, :rounds, cycles: 1)
   check(names(20), for_names, :rounds, cycles: 10_000)
-  check(numbers(4), for_numbers, :rounds, cycles: 300_000)
-  check(numbers(2), for_numbers, :rounds, cycles: 1_000_000)
+  check(numbered(4), for_numbers, :rounds, cycles: 300_000)
+  check(numbered(2), for_numbers, :rounds, cycles: 1_000_000)
   check(names(2), for_names, :turns, cycles: 3_000_000)
   check(names(2), for_names, :diary, cycles: 3_000_000)
 
-  check_every_shape(for_numbers, numbers)
+  check_every_shape(for_numbers, numbered)
   check_every_shape(for_names, names)
 
   check_other_kind(for_numbers, rank => F64(rank))

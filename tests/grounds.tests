@@ -1,12 +1,12 @@
 // Shared grounds, as a program that imports the package sees them.
 import random
-import round_robin {
-  FaultyGround, Ground, GroundFault, League, Pairing, Round, TooManyRounds, Turn,
-}
+import round_robin { FaultyGround, Ground, GroundFault, League, Pairing, TooManyRounds }
 import sim
 import tasks
-
-pub fn numbered(size: Size) -> List<Int> { List.filled_by(size, position => position) }
+import ./helpers {
+  all_sharings, check_each_participant, clashes, is_home, moved, reordered, repeaters, written,
+}
+import ./numbered { numbered }
 
 fn refusal(size: Size, grounds: [Ground]) -> (Int, GroundFault, Int)? {
   _ = League(numbered(size), grounds) catch e { return (e.index, e.reason, e.position) }
@@ -87,12 +87,6 @@ test "any three grounds are refused just as a plain search would refuse them" {
       }
     }
   }
-}
-
-// Writes a round as "AB CD (E)", where A and C are at home and E has the bye.
-pub fn written(round: Round<Char>) -> Text {
-  pairings = round.pairings.map(pairing => "{pairing.home}{pairing.away}").join(" ")
-  if round.bye is some(resting) { "{pairings} ({resting})" } else { pairings }
 }
 
 fn fixtures(letters: Str, grounds: [Ground], cycles: Size) -> Text {
@@ -197,62 +191,7 @@ test "a position that isn't in the list panics, even if there would be no entrie
   }) fails tasks.StopReport { reason: :panic, .. }
 }
 
-pub fn is_home(round: Round<Int>, player: Int) -> Bool {
-  round.pairings.any(pairing => pairing.home == player)
-}
-
-pub fn clashes(schedule: [Round<Int>], grounds: [Ground]) -> Int {
-  grounds.sum(((a, b)) => schedule.count(round => is_home(round, a) and is_home(round, b)))
-}
-
-// Works out which list a league's first round is the ordinary first round of.
-pub fn reordered(league: League<Int>, size: Size) -> List<Int> {
-  players = numbered(size)
-  ordinary = round_robin.round_at(players, 0) else return players
-  actual = league.round_at(0) else panic("expected a round")
-
-  var list = List.filled(size, -1)
-  for slot, pairing in ordinary.pairings {
-    list[pairing.home] = actual.pairings[slot].home
-    list[pairing.away] = actual.pairings[slot].away
-  }
-
-  if ordinary.bye is some(place) { list[place] = actual.bye else panic("expected a bye") }
-  list
-}
-
-pub fn moved(list: [Int]) -> Int { numbered(list.size).count(place => list[place] != place) }
-
-fn turn_by_search(round: Round<Int>, player: Int) -> Turn<Int> {
-  for pairing in round.pairings {
-    if pairing.home == player { return :home(pairing.away) }
-    if pairing.away == player { return :away(pairing.home) }
-  }
-
-  :bye
-}
-
-fn entry_by_search(round: Round<Int>, grounds: [Ground], player: Int) -> Pairing<Int>? {
-  for pairing in round.pairings {
-    host = pairing.home
-    if host == player or grounds.has((host, player)) or grounds.has((player, host)) {
-      return pairing
-    }
-  }
-
-  none
-}
-
 fn free_rounds(entries: [Pairing<Int>?]) -> Int { entries.count(entry => entry is none) }
-
-pub fn check_each_participant(league: League<Int>, size: Size, grounds: [Ground], cycles: Size) {
-  schedule = league.rounds(cycles)
-  for player in 0..size {
-    expect league.turns(player, cycles) == schedule.map(round => turn_by_search(round, player))
-    expect league.diary(player, cycles)
-      == schedule.map(round => entry_by_search(round, grounds, player))
-  }
-}
 
 test "a clash that only the second cycle has is avoided from the first" {
   players = numbered(4)
@@ -268,14 +207,6 @@ test "a clash that only the second cycle has is avoided from the first" {
   expect league.rounds() == schedule[..3]
 }
 
-// Counts the times that anyone takes the same side as in its previous meeting.
-fn repeats(schedule: [Round<Int>], size: Size) -> Int {
-  numbered(size).sum(player => {
-    sides = schedule.filter(round => round.bye != player).map(round => is_home(round, player))
-    sides.size - sides.chunks_by(side => side).size
-  })
-}
-
 test "one exchange rids twenty clubs of 17 clashes" {
   players = numbered(20)
   grounds: List<Ground> = [(2, 4)]
@@ -284,7 +215,7 @@ test "one exchange rids twenty clubs of 17 clashes" {
   league = League(players, grounds)
   schedule = league.rounds(cycles: 2)
   expect clashes(schedule, grounds) == 0 and moved(reordered(league, 20)) == 2
-  expect repeats(schedule, 20) == 36
+  expect repeaters(schedule).size == 36
   for index, round in schedule { expect league.round_at(index) == round }
   check_each_participant(league, 20, grounds, cycles: 2)
   entries = league.diary(2, cycles: 2)
@@ -297,7 +228,7 @@ test "an odd field with three grounds keeps its sides and its byes" {
   grounds: List<Ground> = [(0, 2), (1, 5), (3, 6)]
   league = League(players, grounds)
   schedule = league.rounds(cycles: 2)
-  expect clashes(schedule, grounds) == 0 and repeats(schedule, 7) == 0
+  expect clashes(schedule, grounds) == 0 and repeaters(schedule).is_empty()
   for cycle in schedule.chunks(7) {
     expect players.all(player => cycle.count(round => round.bye == player) == 1)
   }
@@ -315,7 +246,8 @@ test "when all of an even field shares, each ground has one pairing in every rou
   expect free_rounds(league.diary(a, cycles: 2)) == 0
 }
 
-// Checks the ticket's rules for one list of grounds, by looking only at what the calls return.
+// Checks that a league has no clash, plays the ordinary schedule of a reordered list in every view,
+// moves no more participants than it may, and ignores the order of its grounds.
 fn check_league(size: Size, grounds: [Ground]) {
   players = numbered(size)
   league = League(players, grounds)
@@ -335,21 +267,6 @@ fn check_league(size: Size, grounds: [Ground]) {
   expect League(players, grounds.reversed()).rounds(cycles: 3) == schedule
   expect League(players, grounds.map(((a, b)) => (b, a))).rounds(cycles: 3) == schedule
 }
-
-// Every way for some of `players` to share grounds.
-pub fn all_sharings(players: [Int]) -> List<List<Ground>> {
-  first = players.first() else return [[]]
-  var found = all_sharings(players[1..])
-  for sharer in players[1..] {
-    for rest in all_sharings(players[1..].filter(player => player != sharer)) {
-      found.push(rest + [(first, sharer)])
-    }
-  }
-
-  found
-}
-
-expect all_sharings(numbered(9)).size == 2620
 
 test "every way to share grounds in a small field keeps the rules" {
   size = each(0..=9)

@@ -1,9 +1,10 @@
 // Requests to open away, as a program that imports the package sees them.
 import random
 import round_robin { FaultyGround, Ground, League, RefusedRequests }
-import ./grounds {
-  all_sharings, check_each_participant, clashes, is_home, moved, numbered, reordered, written,
+import ./helpers {
+  all_sharings, check_each_participant, clashes, is_home, moved, reordered, written,
 }
+import ./numbered { numbered }
 
 fn fixtures(letters: Str, grounds: [Ground], requests: [Int], cycles: Size) -> Text {
   League.opening_away(letters.char_list(), grounds, requests).rounds(cycles).map(written).join("; ")
