@@ -3,6 +3,7 @@ import random
 import round_robin { FaultyGround, Ground, GroundFault, League, Pairing, TooManyRounds }
 import sim
 import tasks
+import ./budgets
 import ./helpers {
   all_sharings, check_each_participant, clashes, is_home, moved, reordered, repeaters, written,
 }
@@ -119,6 +120,15 @@ test diary {
   "ABCDE", [(4, 0), (1, 2)], 3, 1 => "DC, free, DB, free, free"
   "ABCD", [(1, 3)], 1, 0          => ""
   "A", [], 0, 3                   => ""
+}
+
+test "a league says how many participants it has, and a bye isn't one" {
+  size = each(0, 1, 4, 5)
+  players = List.filled(size, "a club")
+  grounds: List<Ground> = if size >= 4 and each(false, true) { [(1, 3)] } else { [] }
+  requests: List<Int> = if size >= 1 and each(false, true) { [0] } else { [] }
+  expect League(players, grounds).participant_count() == size
+  expect League.opening_away(players, grounds, requests).participant_count() == size
 }
 
 unique type Club { badge: Int }
@@ -280,4 +290,20 @@ test "random grounds in a larger field keep the rules" (size: Field, seed: u64) 
   rng.shuffle(edit players)
   count = each(min(1, size / 2), rng.below(size / 2 + 1), size / 2)
   check_league(size, List.filled_by(count, index => (players[2 * index], players[2 * index + 1])))
+}
+
+test "a league allocates in proportion to its field, and its calls to what they return" {
+  size = each(2, 3, 4, 33, 300, 301)
+  cycles = each(0, 1, 2, 7)
+  players = numbered(size)
+  grounds = List<Ground>.filled_by(size / 2, position => (position, position + size / 2))
+  expect sim.bytes_allocated(() => { _ = League(players, grounds) }) <= size * budgets.participant
+
+  league = League(players, grounds)
+  count = cycles * round_robin.rounds_per_cycle(size)
+  per_round = budgets.round + size / 2 * budgets.pairing
+  expect sim.bytes_allocated(() => { _ = league.rounds(cycles) }) <= count * per_round
+  expect sim.bytes_allocated(() => { _ = league.round_at(count) }) <= per_round
+  expect sim.bytes_allocated(() => { _ = league.turns(size / 2, cycles) }) <= count * budgets.turn
+  expect sim.bytes_allocated(() => { _ = league.diary(size / 2, cycles) }) <= count * budgets.entry
 }

@@ -1,6 +1,8 @@
 // Requests to open away, as a program that imports the package sees them.
 import random
 import round_robin { FaultyGround, Ground, League, RefusedRequests }
+import sim
+import ./budgets
 import ./helpers {
   all_sharings, check_each_participant, clashes, is_home, moved, reordered, written,
 }
@@ -241,4 +243,14 @@ test "requests that some draw grants in a larger field are granted" (size: Field
   league = League.opening_away(numbered(size), grounds, requests)
   for index, round in league.rounds(cycles: 2) { expect league.round_at(index) == round }
   check_each_participant(league, size, grounds, cycles: 2)
+}
+
+test "a league with requests allocates in proportion to its field, however often they're repeated" {
+  size = each(2, 3, 4, 33, 300, 301)
+  players = numbered(size)
+  requests = List.filled_by(20 * size, index => index % (size / 2))
+
+  // It may work out two orders, since it tries the usual one first.
+  expect sim.bytes_allocated(() => { _ = League.opening_away(players, [], requests) })
+    <= 2 * size * budgets.participant
 }

@@ -1,7 +1,12 @@
+// The ordinary schedule, as a program that imports the package sees it.
+import round_robin {
+  Pairing, Round, TooManyRounds, Turn, round_at, rounds, rounds_per_cycle, turns,
+}
 import sim
 import tasks
-import ./tests/helpers { repeaters, turn_by_search, written }
-import ./tests/numbered { numbered }
+import ./budgets
+import ./helpers { repeaters, turn_by_search, written }
+import ./numbered { numbered }
 
 fn fixtures(letters: Str, cycles: Size = 1) -> List<Text> {
   rounds(letters.char_list(), cycles).map(written)
@@ -10,6 +15,19 @@ fn fixtures(letters: Str, cycles: Size = 1) -> List<Text> {
 expect fixtures("AB") == ["AB"]
 expect fixtures("ABC") == ["BC (A)", "CA (B)", "AB (C)"]
 expect fixtures("ABCD") == ["AD BC", "DB CA", "CD AB"]
+
+test "an importer can make each call, and name and read each result" {
+  players = [10, 20, 30]
+  expect round_robin.rounds_per_cycle(participant_count: 3) == 3
+
+  schedule: List<Round<Int>> = round_robin.rounds(participants: players, cycles: 2)
+  opener: Pairing<Int> = schedule[0].pairings[0]
+  expect opener.home == 20 and opener.away == 30 and schedule[0].bye == 10
+  expect round_robin.round_at(participants: players, index: 5) == schedule[5]
+
+  own: List<Turn<Int>> = round_robin.turns(participants: players, position: 1, cycles: 1)
+  expect own is [:home(30), :bye, :away(10)]
+}
 
 test "fewer than two participants have no rounds" { expect fixtures(each("", "A")).is_empty() }
 
@@ -74,6 +92,13 @@ test "a number of rounds that would wrap around to a small one is refused" {
   cycles = 71_777_214_294_589_696
   expect rounds(numbered(257), cycles) fails TooManyRounds { rounds_per_cycle: 257, .. }
   expect turns(numbered(257), 0, cycles) fails TooManyRounds { rounds_per_cycle: 257, .. }
+}
+
+test "an importer can read the failure's numbers" {
+  cycles = 1 << 48
+  expect round_robin.rounds([10, 20, 30], cycles) fails TooManyRounds(error)
+    and error.cycles == cycles
+    and error.rounds_per_cycle == 3
 }
 
 fn refusal(letters: Str, cycles: Size) -> Text {
@@ -193,47 +218,14 @@ test "the first cycle is the one that turning the circle by hand gives" {
   expect pairs == pairs_by_hand(players.size)
 }
 
-// Each of these is twice the bytes that one takes, which leaves room for a change of layout.
-const pairing_budget = 32
-const round_budget = 80
-const turn_budget = 32
-const entry_budget = 48
-const participant_budget = 48
-
 test "a call allocates in proportion to what it returns, even counting what it frees" {
   size = each(1, 2, 3, 4, 33, 300, 301)
   cycles = each(0, 1, 2, 7)
   players = numbered(size)
   count = cycles * rounds_per_cycle(size)
-  per_round = round_budget + size / 2 * pairing_budget
+  per_round = budgets.round + size / 2 * budgets.pairing
 
   expect sim.bytes_allocated(() => { _ = rounds(players, cycles) }) <= count * per_round
   expect sim.bytes_allocated(() => { _ = round_at(players, count) }) <= per_round
-  expect sim.bytes_allocated(() => { _ = turns(players, size / 2, cycles) }) <= count * turn_budget
-}
-
-test "a league allocates in proportion to its field, and its calls to what they return" {
-  size = each(2, 3, 4, 33, 300, 301)
-  cycles = each(0, 1, 2, 7)
-  players = numbered(size)
-  grounds = List<Ground>.filled_by(size / 2, position => (position, position + size / 2))
-  expect sim.bytes_allocated(() => { _ = League(players, grounds) }) <= size * participant_budget
-
-  league = League(players, grounds)
-  count = cycles * rounds_per_cycle(size)
-  per_round = round_budget + size / 2 * pairing_budget
-  expect sim.bytes_allocated(() => { _ = league.rounds(cycles) }) <= count * per_round
-  expect sim.bytes_allocated(() => { _ = league.round_at(count) }) <= per_round
-  expect sim.bytes_allocated(() => { _ = league.turns(size / 2, cycles) }) <= count * turn_budget
-  expect sim.bytes_allocated(() => { _ = league.diary(size / 2, cycles) }) <= count * entry_budget
-}
-
-test "a league with requests allocates in proportion to its field, however often they're repeated" {
-  size = each(2, 3, 4, 33, 300, 301)
-  players = numbered(size)
-  requests = List.filled_by(20 * size, index => index % (size / 2))
-
-  // It may work out two orders, since it tries the usual one first.
-  expect sim.bytes_allocated(() => { _ = League.opening_away(players, [], requests) })
-    <= 2 * size * participant_budget
+  expect sim.bytes_allocated(() => { _ = turns(players, size / 2, cycles) }) <= count * budgets.turn
 }
