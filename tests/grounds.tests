@@ -6,6 +6,7 @@ import tasks
 import ./budgets
 import ./helpers {
   all_sharings, check_each_participant, clashes, is_home, moved, reordered, repeaters, written,
+  written_diary,
 }
 import ./numbered { numbered }
 
@@ -103,11 +104,18 @@ test fixtures {
   "", [], 3                    => ""
 }
 
+test "in an odd field, a ground that didn't clash may move when another does" {
+  expect fixtures("ABCDEFG", [(2, 3)], cycles: 1)
+    == "BG FC DE (A); CA GD EF (B); DB AE FG (C); EC BF GA (D); FD CG AB (E); GE DA BC (F); "
+      + "AF EB CD (G)"
+
+  expect fixtures("ABCDEFG", [(2, 3), (0, 4)], cycles: 1)
+    == "DG FC AE (B); CB GA EF (D); AD BE FG (C); EC DF GB (A); FA CG BD (E); GE AB DC (F); "
+      + "BF ED CA (G)"
+}
+
 fn diary(letters: Str, grounds: [Ground], position: Size, cycles: Size) -> Text {
-  League(letters.char_list(), grounds)
-    .diary(position, cycles)
-    .map(entry => if entry is some(pairing) { "{pairing.home}{pairing.away}" } else { "free" })
-    .join(", ")
+  written_diary(League(letters.char_list(), grounds).diary(position, cycles))
 }
 
 test diary {

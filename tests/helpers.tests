@@ -9,6 +9,13 @@ pub fn written(round: Round<Char>) -> Text {
   if round.bye is some(resting) { "{pairings} ({resting})" } else { pairings }
 }
 
+// Writes a ground's diary as "AB, free, AC".
+pub fn written_diary(entries: [Pairing<Char>?]) -> Text {
+  entries
+    .map(entry => if entry is some(pairing) { "{pairing.home}{pairing.away}" } else { "free" })
+    .join(", ")
+}
+
 pub fn is_home(round: Round<Int>, player: Int) -> Bool {
   round.pairings.any(pairing => pairing.home == player)
 }

@@ -4,7 +4,7 @@ import round_robin { FaultyGround, Ground, League, RefusedRequests }
 import sim
 import ./budgets
 import ./helpers {
-  all_sharings, check_each_participant, clashes, is_home, moved, reordered, written,
+  all_sharings, check_each_participant, clashes, is_home, moved, reordered, written, written_diary,
 }
 import ./numbered { numbered }
 
@@ -19,6 +19,34 @@ test fixtures {
   "ABCD", [], [0], 0        => ""
   "A", [], [0], 3           => ""
   "", [], [], 3             => ""
+}
+
+test "in an even field, a sharer who asks changes places with the other, and nobody else moves" {
+  expect fixtures("ABCDEF", [(1, 2)], [1], cycles: 1)
+    == "AF CE DB; FC BA ED; BF DC AE; FD EB CA; EF AD BC"
+}
+
+test "two who ask and don't share each get a stand-in" {
+  expect fixtures("ABCDEF", [], [0, 3], cycles: 1)
+    == "CF BD EA; FB AC DE; AF EB CD; FE DA BC; DF CE AB"
+}
+
+test "when both sharers ask in an odd field, their ground is free in the first round alone" {
+  league = League.opening_away("ABCDE".char_list(), [(1, 2)], requests: [1, 2])
+  expect league.rounds().map(written).join("; ")
+    == "DC AE (B); EB CA (D); AD BC (E); CE DB (A); BA ED (C)"
+
+  expect written_diary(league.diary(each(1, 2))) == "free, CA, BC, CE, BA"
+}
+
+test "when two sharers are the whole field, one may ask but not both" {
+  letters = "AB".char_list()
+  league = League.opening_away(letters, [(0, 1)], requests: [0])
+  expect league.rounds(cycles: 3).map(written) == ["BA", "AB", "BA"]
+  expect written_diary(league.diary(each(0, 1), cycles: 3)) == "BA, AB, BA"
+
+  expect League.opening_away(letters, [(0, 1)], requests: [0, 1]) fails RefusedRequests(e)
+    and "{e}" == "the requests to open away are refused, because they can't all be granted"
 }
 
 fn first_hosts(size: Size, grounds: [Ground], requests: [Int]) -> List<Int> {

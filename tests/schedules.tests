@@ -15,6 +15,36 @@ fn fixtures(letters: Str, cycles: Size = 1) -> List<Text> {
 expect fixtures("AB") == ["AB"]
 expect fixtures("ABC") == ["BC (A)", "CA (B)", "AB (C)"]
 expect fixtures("ABCD") == ["AD BC", "DB CA", "CD AB"]
+expect fixtures("ABCDEF") == ["AF BE DC", "FB CA ED", "CF DB AE", "FD EC BA", "EF AD CB"]
+
+expect fixtures("ABCDEFG").join("; ")
+  == "BG FC DE (A); CA GD EF (B); DB AE FG (C); EC BF GA (D); FD CG AB (E); GE DA BC (F); "
+    + "AF EB CD (G)"
+
+fn own_schedule(letters: Str, position: Size, cycles: Size) -> List<Text> {
+  turns(letters.char_list(), position, cycles).map(turn => match turn {
+    :home(other) => "home to {other}"
+    :away(other) => "away to {other}"
+    :bye => "bye"
+  })
+}
+
+test "the first of six never repeats a side" {
+  own = own_schedule("ABCDEF", 0, cycles: 2)
+  expect own[..5].join(", ") == "home to F, away to C, home to E, away to B, home to D"
+  expect own[5..].join(", ") == "away to D, home to B, away to E, home to C, away to F"
+}
+
+test "the third of six repeats a side once in each cycle" {
+  own = own_schedule("ABCDEF", 2, cycles: 2)
+  expect own[..5].join(", ") == "away to D, home to A, home to F, away to E, home to B"
+  expect own[5..].join(", ") == "away to B, home to E, away to F, away to A, home to D"
+}
+
+test "the latest round that can be asked for" {
+  expect round_at("ABCDEF".char_list(), 1 << 56).map(written) == "DF CE AB"
+  expect round_at("ABCDE".char_list(), 1 << 56).map(written) == "CE AB (D)"
+}
 
 test "an importer can make each call, and name and read each result" {
   players = [10, 20, 30]
