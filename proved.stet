@@ -2,7 +2,11 @@
 // and the lemmas behind them are in proofs/.
 //
 // The players are the numbers 0..n, so that a claim can tell who is who.
-part proofs/rounds, proofs/sides, proofs/fewest, proofs/grounds, proofs/requests
+part proofs/proved/rounds
+part proofs/proved/sides
+part proofs/proved/fewest
+part proofs/proved/grounds
+part proofs/proved/requests
 
 import ./asking
 import ./circle { Stage }
