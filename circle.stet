@@ -1,14 +1,15 @@
-// The circle method, on positions in the list of participants.
+// The circle method, on places. A place is an index in the list that the circle goes by, which is
+// the caller's own list unless a league has reordered it (order.stet).
 //
 // An odd number of participants sit around a circle, in the order of the list. At each step of a
-// cycle, the one whose position equals the step is the odd one out, and the others pair off across
-// the circle: its two neighbors, then the two beyond those, and so on. In an odd field the odd one
-// out has the bye. In an even field it meets the last participant, who sits in the center.
+// cycle, the one whose place equals the step is the odd one out, and the others pair off across the
+// circle: its two neighbors, then the two beyond those, and so on. In an odd field the odd one out
+// has the bye. In an even field it meets the last participant, who sits in the center.
 
 // How many participants there are, when that's enough for a pairing.
 pub type FieldSize = Size where it >= 2
 
-// The positions of two participants who meet.
+// The places of two participants who meet.
 pub data Pair { home: Size, away: Size }
 
 // All that decides the pairs of one round.
@@ -28,30 +29,30 @@ pub fn stage(field: FieldSize, index: Size) -> Stage {
   Stage { field, step: if is_replay { length - 1 - offset } else { offset }, is_swapped: is_replay }
 }
 
-// Whether two positions are never at home together, in any cycle. In an odd field that's true of
-// any neighbors on the circle. In an even field, each position has just one such other.
+// Whether two places are never at home together, in any cycle. In an odd field that's true of any
+// neighbors on the circle. In an even field, each place has just one such other.
 pub fn never_clash(field: Size, a: Size, b: Size) -> Bool {
   require a < b < field
 
   if field % 2 == 1 { b - a == 1 or b - a == field - 1 } else { counterpart(field, b) == a }
 }
 
-// Returns a position that's never at home together with this one. It pairs 1 with 2, 3 with 4 and
+// Returns a place that's never at home together with this one. It pairs 1 with 2, 3 with 4 and
 // so on, which leaves 0 for an even field's center. In an odd field 0 is nobody's counterpart, and
 // its own is its neighbor at the end of the list.
-pub fn counterpart(field: Size, position: Size) -> Size {
-  require position < field
+pub fn counterpart(field: Size, place: Size) -> Size {
+  require place < field
 
-  if position == 0 { return field - 1 }
-  if position % 2 == 0 { position - 1 } else if position == field - 1 { 0 } else { position + 1 }
+  if place == 0 { return field - 1 }
+  if place % 2 == 0 { place - 1 } else if place == field - 1 { 0 } else { place + 1 }
 }
 
-// Whether a position is at home in the first round. Position 0 is the odd one out then, so in an
-// odd field it has the bye, and in an even field it's at home to the center.
-pub fn opens_at_home(field: Size, position: Size) -> Bool {
-  require position < field
+// Whether a place is at home in the first round. Place 0 is the odd one out then, so in an odd
+// field it has the bye, and in an even field it's at home to the center.
+pub fn opens_at_home(field: Size, place: Size) -> Bool {
+  require place < field
 
-  if position == 0 { field % 2 == 0 } else { position % 2 == 1 and position != field - 1 }
+  if place == 0 { field % 2 == 0 } else { place % 2 == 1 and place != field - 1 }
 }
 
 pub fn Stage.bye(self) -> Size? {
@@ -74,28 +75,28 @@ pub fn Stage.pair(self, slot: Size) -> Pair {
 }
 
 // Returns the pair that a participant is in, or none for its bye, without a search of the round.
-pub fn Stage.pair_with(self, position: Size) -> Pair? {
-  require position < @field
+pub fn Stage.pair_with(self, place: Size) -> Pair? {
+  require place < @field
 
-  if @bye() == position { return none }
-  @pair(@slot_of(position))
+  if @bye() == place { return none }
+  @pair(@slot_of(place))
 }
 
-fn Stage.slot_of(self, position: Size) -> Size {
-  require position < @field, @bye() != position
+fn Stage.slot_of(self, place: Size) -> Size {
+  require place < @field, @bye() != place
 
   seats = cycle_length(@field)
-  if position == seats { return 0 }  // This is the center.
-  gap = (position - @step).abs()
+  if place == seats { return 0 }  // This is the center.
+  gap = (place - @step).abs()
   min(gap, seats - gap) - @field % 2
 }
 
-// `hosts_first` says whether `position` is at home when the two meet in the first cycle.
-fn Stage.facing(self, position: Size, opponent: Size, hosts_first: Bool) -> Pair {
+// `hosts_first` says whether `place` is at home when the two meet in the first cycle.
+fn Stage.facing(self, place: Size, opponent: Size, hosts_first: Bool) -> Pair {
   if hosts_first != @is_swapped {
-    Pair { home: position, away: opponent }
+    Pair { home: place, away: opponent }
   } else {
-    Pair { home: opponent, away: position }
+    Pair { home: opponent, away: place }
   }
 }
 
