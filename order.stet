@@ -5,7 +5,7 @@
 //
 // An importer's release only proves a guard again if it follows from a `where`, a `require` or a
 // short claim that stands alone. So sizes and ranges are stated that way, apart from the rules.
-part opening, proofs/order/moves, proofs/order/stuck
+part request_granting, proofs/order/moves, proofs/order/stuck
 
 import ./circle
 import ./sharing

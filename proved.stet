@@ -13,7 +13,7 @@ part proofs/proved/fewest
 part proofs/proved/grounds
 part proofs/proved/requests
 
-import ./asking
+import ./request_checking
 import ./circle { Stage }
 import ./order
 import ./round_robin { Ground, League, Round, round_at, rounds, rounds_per_cycle, turns }

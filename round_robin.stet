@@ -11,7 +11,7 @@ pub module
 
 must not panic
 
-import ./asking
+import ./request_checking
 import ./circle
 import ./order { Order }
 import ./sharing
@@ -168,7 +168,7 @@ pub fn League.opening_away(participants: [T], grounds: [Ground], requests: [Int]
   from participants
 
   spec are_sound = sharing.are_sound(participants.size, grounds, grounds.size)
-  spec are_listed = asking.are_listed(participants.size, requests)
+  spec are_listed = request_checking.are_listed(participants.size, requests)
 
   claim (fails FaultyGround) == not are_sound
   claim if fails FaultyGround(error) { sharing.is_first_fault(participants.size, grounds, error) }
@@ -177,7 +177,7 @@ pub fn League.opening_away(participants: [T], grounds: [Ground], requests: [Int]
     if are_listed {
       error is :impossible
     } else {
-      asking.is_first_unlisted(participants.size, requests, error)
+      request_checking.is_first_unlisted(participants.size, requests, error)
     }
   }
 
@@ -185,7 +185,7 @@ pub fn League.opening_away(participants: [T], grounds: [Ground], requests: [Int]
   claim terminates
 
   sharers = sharing.find_sharers(participants.size, grounds)
-  asks = asking.find_askers(participants.size, requests)
+  asks = request_checking.find_askers(participants.size, requests)
   reordered = Order.opening_away(sharers, asks) else fail RefusedRequests.impossible
   League { participants, order: reordered, sharers }
 }

@@ -1,6 +1,6 @@
 // README.md's promises for requests to open away.
 //
-// These use the definitions in schedules.stet and grounds.stet too. asking.stet defines
+// These use the definitions in schedules.stet and grounds.stet too. request_checking.stet defines
 // `are_listed`, which says that each request is a position in the list.
 part of proved
 
@@ -45,7 +45,7 @@ pub proof fn requests_are_granted_if_any_reordering_will_do(
 ) {
   require is_numbered(players), is_permutation(rival, players)
   require sharing.are_sound(players.size, grounds, grounds.size),
-    asking.are_listed(players.size, requests)
+    request_checking.are_listed(players.size, requests)
 
   claim if rounds(rival, cycles: 2) returns schedule
       and has_no_clash(schedule, grounds)
@@ -57,9 +57,9 @@ pub proof fn requests_are_granted_if_any_reordering_will_do(
       and has_no_clash(schedule, grounds)
       and grants(schedule[0], requests)
       and sharing.find_sharers(players.size, grounds) returns sharers
-      and asking.find_askers(players.size, requests) returns asks {
+      and request_checking.find_askers(players.size, requests) returns asks {
     rival_keeps_apart(players, rival, schedule, sharers, grounds)
-    rival_spares(rival, schedule[0], asks, requests)
+    rival_grants(rival, schedule[0], asks, requests)
   }
 }
 
@@ -71,7 +71,7 @@ pub proof fn a_league_that_grants_every_request_is_kept(
   requests: [Int],
   index: Size,
 ) {
-  require is_numbered(players), asking.are_listed(players.size, requests)
+  require is_numbered(players), request_checking.are_listed(players.size, requests)
 
   claim if League(players, grounds) returns usual
       and usual.round_at(0) returns some(first)
@@ -83,7 +83,7 @@ pub proof fn a_league_that_grants_every_request_is_kept(
   if League(players, grounds) returns usual
       and usual.round_at(0) returns some(first)
       and grants(first, requests) {
-    prove every player in requests { not usual.order.is_host(player) } by {
+    prove every player in requests { not usual.order.opens_at_home_spec(player) } by {
       opening_side(usual, first, player)
     }
   }
@@ -103,7 +103,7 @@ pub proof fn at_most_two_more_change_places_for_each_request(
     league.order.moved() <= 2 * grounds.size + 2 * asker_count
   }
 
-  if asking.find_askers(players.size, requests) returns asks {
+  if request_checking.find_askers(players.size, requests) returns asks {
     prove order.asker_count(asks) == asker_count
   }
 }
@@ -133,8 +133,8 @@ pub proof fn the_order_of_the_requests_is_ignored(
     same_sharers(league.sharers, other.sharers, grounds, shuffled)
   }
 
-  if asking.find_askers(players.size, requests) returns asks
-      and asking.find_askers(players.size, others) returns same {
+  if request_checking.find_askers(players.size, requests) returns asks
+      and request_checking.find_askers(players.size, others) returns same {
     prove asks == same
   }
 }
@@ -142,7 +142,7 @@ pub proof fn the_order_of_the_requests_is_ignored(
 // Promise: a lone participant may ask.
 
 pub proof fn a_lone_participant_may_ask(players: [Int], requests: [Int]) {
-  require players.size < 2, asking.are_listed(players.size, requests)
+  require players.size < 2, request_checking.are_listed(players.size, requests)
 
   claim League.opening_away(players, [], requests) returns league and league.round_at(0) is none
 }

@@ -17,10 +17,14 @@ proof fn one_is_paired(order: Order, sharers: [Size], paired: Size) {
   )
 }
 
-proof fn two_are_spared(order: Order, asks: [Bool], a: Size, b: Size) {
-  require a < b < asks.size, asks[a], asks[b], not order.is_host(a), not order.is_host(b)
+proof fn two_are_granted(order: Order, asks: [Bool], a: Size, b: Size) {
+  require a < b < asks.size,
+    asks[a],
+    asks[b],
+    not order.opens_at_home_spec(a),
+    not order.opens_at_home_spec(b)
 
-  claim order.refused_count(asks, asks.size) <= asker_count(asks) - 2
+  claim order.askers_at_home(asks, asks.size) <= asker_count(asks) - 2
 
   count_differs_at(
     range_list(0, asks.size),

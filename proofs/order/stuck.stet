@@ -8,7 +8,7 @@ part of order
 
 proof fn nothing_will_do(order: Order, sharers: [Size], asks: [Bool]) {
   require sharing.is_mutual(sharers), asks.size == sharers.size, order.keeps_apart(sharers)
-  require order.uses_open_grounds(sharers, asks), order.spares_a_closed_ground(sharers, asks)
+  require order.uses_open_grounds(sharers, asks), order.rests_a_closed_ground(sharers, asks)
   require any position in 0..asks.size { order.is_stuck(sharers, asks, position) }
 
   claim every rival: List<Int> { not will_do(rival, sharers, asks) } by {
@@ -50,7 +50,11 @@ spec fn Order.host_number(self, position: Int) -> Int {
 // Who we have at home at the ground of one of a rival's hosts.
 spec fn Order.host_for(self, sharers: [Size], rival: [Int], number: Int) -> Int {
   position = rival.get(home_place(rival.size, number)) else return -1
-  if not @is_host(position) and sharers.get(position) is some(sharer) { sharer } else { position }
+  if not @opens_at_home_spec(position) and sharers.get(position) is some(sharer) {
+    sharer
+  } else {
+    position
+  }
 }
 
 proof fn one_host_short(order: Order, sharers: [Size], asks: [Bool], stuck: Size, rival: [Int]) {
@@ -65,7 +69,7 @@ proof fn one_host_short(order: Order, sharers: [Size], asks: [Bool], stuck: Size
     count = sharers.size / 2
     prove every number in 0..count {
       host = order.host_for(sharers, rival, number)
-      order.is_host(host) and host != stuck
+      order.opens_at_home_spec(host) and host != stuck
     } by {
       place = home_place(rival.size, number)
       prove circle.opens_at_home(rival.size, place)
@@ -90,7 +94,7 @@ proof fn one_host_short(order: Order, sharers: [Size], asks: [Bool], stuck: Size
 }
 
 proof fn at_most_half_are_hosts(order: Order, hosts: [Int]) {
-  require hosts.all_distinct(host => host), every host in hosts { order.is_host(host) }
+  require hosts.all_distinct(host => host), every host in hosts { order.opens_at_home_spec(host) }
 
   claim hosts.size <= order.places.size / 2
 

@@ -5,7 +5,7 @@ proof fn opening_side(league: League<Int>, round: Round<Int>, player: Size) {
   require is_numbered(league.participants), player < league.participants.size
   require league.round_at(0) == round
 
-  claim is_home(round, player) == league.order.is_host(player)
+  claim is_home(round, player) == league.order.opens_at_home_spec(player)
 
   hosting_in_league(league, 0, round, player)
 }
@@ -22,9 +22,9 @@ proof fn side_in_rival(rival: [Int], index: Size, round: Round<Int>, place: Size
   }
 }
 
-proof fn rival_spares(rival: [Int], round: Round<Int>, asks: [Bool], requests: [Int]) {
+proof fn rival_grants(rival: [Int], round: Round<Int>, asks: [Bool], requests: [Int]) {
   require 2 <= rival.size <= Size.max_items(), round_at(rival, 0) == round
-  require grants(round, requests), asking.holds(asks, requests)
+  require grants(round, requests), request_checking.holds(asks, requests)
 
   claim every place, position in rival {
     not (asks.get(position) == true and circle.opens_at_home(rival.size, place))

@@ -1,4 +1,5 @@
-// Reorders the participants so that those who ask aren't at home in the first round.
+// Grants the requests to open away, by reordering the participants so that those who ask aren't at
+// home in the first round.
 //
 // Of two counterparts, one opens at home and the other away. So once the grounds are paired up, one
 // exchange grants each request: with the asker's sharer, or else with someone who has no sharer and
@@ -11,8 +12,11 @@ internal fn Order.opening_away(sharers: [Size], asks: [Bool]) -> Order? {
   proved require sharing.is_mutual(sharers)
 
   claim if result is some(order) { order.places.size == sharers.size }
-  claim if result is some(order) { order.keeps_apart(sharers) and order.spares(asks) }
-  claim if Order.without_clashes(sharers).spares(asks) { result == Order.without_clashes(sharers) }
+  claim if result is some(order) { order.keeps_apart(sharers) and order.grants_spec(asks) }
+  claim if Order.without_clashes(sharers).grants_spec(asks) {
+    result == Order.without_clashes(sharers)
+  }
+
   claim if result is some(order) {
     order.moved() <= 2 * sharing.ground_count(sharers, sharers.size) + 2 * asker_count(asks)
   }
@@ -27,14 +31,14 @@ internal fn Order.opening_away(sharers: [Size], asks: [Bool]) -> Order? {
   var order = Order.unchanged(sharers.size)
   if sharers.size % 2 == 1 and find_closed_ground(sharers, asks) is some(position) {
     order.pair_all_and_rest(sharers, position)
-    proof two_are_spared(order, asks, position, sharers[position])
+    proof two_are_granted(order, asks, position, sharers[position])
   } else {
     prove order.unpaired(sharers, sharers.size) <= sharing.ground_count(sharers, sharers.size)
     order.pair_all(sharers)
-    prove order.refused_count(asks, asks.size) <= asker_count(asks)
+    prove order.askers_at_home(asks, asks.size) <= asker_count(asks)
   }
 
-  prove order.moved() + 2 * order.refused_count(asks, asks.size)
+  prove order.moved() + 2 * order.askers_at_home(asks, asks.size)
     <= 2 * sharing.ground_count(sharers, sharers.size) + 2 * asker_count(asks)
 
   prove order.is_ready(sharers, asks)
@@ -101,7 +105,7 @@ fn Order.opens_at_home(self, position: Size) -> Bool {
 fn Order.grants(self, asks: [Bool]) -> Bool {
   require asks.size == @places.size
 
-  claim result == @spares(asks)
+  claim result == @grants_spec(asks)
 
   for position, has_asked in asks {
     if has_asked and @opens_at_home(position) { return false }
@@ -120,13 +124,13 @@ fn Order.send_away(edit self, sharers: [Size], asks: [Bool]) -> Bool {
   spec was_ready = (old self).is_ready(sharers, asks)
 
   claim if was_ready { @is_ready(sharers, asks) }
-  claim if was_ready and result { @spares(asks) }
+  claim if was_ready and result { @grants_spec(asks) }
   claim if was_ready and not result {
     any position in 0..asks.size { @is_stuck(sharers, asks, position) }
   }
 
   claim if was_ready {
-    @moved() <= (old self).moved() + 2 * (old self).refused_count(asks, asks.size)
+    @moved() <= (old self).moved() + 2 * (old self).askers_at_home(asks, asks.size)
   }
 
   // Each search goes on from where the last one ended, so together they visit the field once.
@@ -137,7 +141,7 @@ fn Order.send_away(edit self, sharers: [Size], asks: [Bool]) -> Bool {
     // Exchanges leave the two ends alone, and grant each request in turn.
     invariant if was_ready { @is_ready(sharers, asks) }
     invariant if was_ready {
-      every done in 0..position { not @refuses(asks, done) }
+      every done in 0..position { not @is_asker_at_home(asks, done) }
     }
 
     invariant if was_ready {
@@ -146,12 +150,12 @@ fn Order.send_away(edit self, sharers: [Size], asks: [Bool]) -> Bool {
 
     invariant if was_ready {
       every other in 0..asks.size {
-        if @refuses(asks, other) { (old self).refuses(asks, other) }
+        if @is_asker_at_home(asks, other) { (old self).is_asker_at_home(asks, other) }
       }
     }
 
     invariant if was_ready {
-      @moved() <= (old self).moved() + 2 * (old self).refused_count(asks, position)
+      @moved() <= (old self).moved() + 2 * (old self).askers_at_home(asks, position)
     }
 
     if not (asks[position] and @opens_at_home(position)) { continue }
@@ -188,26 +192,29 @@ fn Order.find_stand_in(self, sharers: [Size], asks: [Bool], start: Size) -> Size
 
 // The rest of this file is only for proofs.
 
-pub spec fn Order.is_host(self, position: Int) -> Bool {
+// The spec of `Order.grants`. This and the next stay apart from their code, so that one slip can't
+// change both.
+pub spec fn Order.grants_spec(self, asks: [Bool]) -> Bool {
+  every position, has_asked in asks { not (has_asked and @opens_at_home_spec(position)) }
+}
+
+// The spec of `Order.opens_at_home`.
+pub spec fn Order.opens_at_home_spec(self, position: Int) -> Bool {
   0 <= position < @places.size and circle.opens_at_home(@places.size, @places[position])
 }
 
 // Whether a participant asked, and yet opens at home.
-spec fn Order.refuses(self, asks: [Bool], position: Int) -> Bool {
-  asks.get(position) == true and @is_host(position)
+spec fn Order.is_asker_at_home(self, asks: [Bool], position: Int) -> Bool {
+  asks.get(position) == true and @opens_at_home_spec(position)
 }
 
 // Counts those who asked and yet open at home, of the positions below `end`.
-spec fn Order.refused_count(self, asks: [Bool], end: Int) -> Int {
-  range_list(0, end).count(position => @refuses(asks, position))
+spec fn Order.askers_at_home(self, asks: [Bool], end: Int) -> Int {
+  range_list(0, end).count(position => @is_asker_at_home(asks, position))
 }
 
 pub spec fn asker_count(asks: [Bool]) -> Int {
   range_list(0, asks.size).count(position => asks.get(position) == true)
-}
-
-pub spec fn Order.spares(self, asks: [Bool]) -> Bool {
-  every position, has_asked in asks { not (has_asked and @is_host(position)) }
 }
 
 spec fn is_closed(sharers: [Size], asks: [Bool], position: Int) -> Bool {
@@ -222,17 +229,19 @@ spec fn Order.uses_open_grounds(self, sharers: [Size], asks: [Bool]) -> Bool {
   every position, sharer in sharers {
     sharer == position
       or is_closed(sharers, asks, position)
-      or @is_host(position)
-      or @is_host(sharer)
+      or @opens_at_home_spec(position)
+      or @opens_at_home_spec(sharer)
   }
 }
 
 spec fn Order.can_stand_in(self, sharers: [Size], asks: [Bool], position: Int) -> Bool {
-  sharers.get(position) == position and asks.get(position) == false and not @is_host(position)
+  sharers.get(position) == position
+    and asks.get(position) == false
+    and not @opens_at_home_spec(position)
 }
 
 // Whether an odd field that has any closed ground has given one of them the first and last places.
-spec fn Order.spares_a_closed_ground(self, sharers: [Size], asks: [Bool]) -> Bool {
+spec fn Order.rests_a_closed_ground(self, sharers: [Size], asks: [Bool]) -> Bool {
   sharers.size % 2 == 0
     or (every position in 0..sharers.size { not is_closed(sharers, asks, position) })
     or @positions.first() is some(resting)
@@ -244,12 +253,12 @@ spec fn Order.spares_a_closed_ground(self, sharers: [Size], asks: [Bool]) -> Boo
 spec fn Order.is_ready(self, sharers: [Size], asks: [Bool]) -> Bool {
   @keeps_apart(sharers)
     and @uses_open_grounds(sharers, asks)
-    and @spares_a_closed_ground(sharers, asks)
+    and @rests_a_closed_ground(sharers, asks)
 }
 
 // Whether an asker opens at home, and has no stand-in.
 spec fn Order.is_stuck(self, sharers: [Size], asks: [Bool], position: Int) -> Bool {
-  @refuses(asks, position)
+  @is_asker_at_home(asks, position)
     and (is_closed(sharers, asks, position)
       or sharers.get(position) == position
         and every other in 0..sharers.size { not @can_stand_in(sharers, asks, other) })
