@@ -35,17 +35,23 @@ TooManyRounds is Shown {
   }
 }
 
+// These two are the rule for each call that takes `cycles`. It either returns `total_rounds` items,
+// or fails as `is_too_many` says. No list is longer than the limit, so it never has the choice.
+spec fn total_rounds(participant_count: Size, cycles: Size) -> Int {
+  cycles * rounds_per_cycle(participant_count)
+}
+
+spec fn is_too_many(participant_count: Size, cycles: Size, error: TooManyRounds) -> Bool {
+  total_rounds(participant_count, cycles) > Size.max_items()
+    and error.cycles == cycles
+    and error.rounds_per_cycle == rounds_per_cycle(participant_count)
+}
+
 // Returns every round in order. Each cycle after the first replays the one before it backwards,
 // with sides swapped. Fewer than two participants have no rounds.
 pub fn rounds<T>(participants: [T], cycles: Size = 1) -> List<Round<T>> fails TooManyRounds {
-  spec count = cycles * rounds_per_cycle(participants.size)
-
-  claim fails == (count > Size.max_items())
-  claim if fails TooManyRounds(error) {
-    error.cycles == cycles and error.rounds_per_cycle == rounds_per_cycle(participants.size)
-  }
-
-  claim if succeeds { result.size == count }
+  claim if fails TooManyRounds(error) { is_too_many(participants.size, cycles, error) }
+  claim if succeeds { result.size == total_rounds(participants.size, cycles) }
   claim if succeeds {
     every index, round in result { identical(round_at(participants, index), some(round)) }
   }
@@ -74,14 +80,8 @@ pub fn turns<T>(participants: [T], position: Size, cycles: Size = 1) -> List<Tur
     fails TooManyRounds {
   require position < participants.size
 
-  spec count = cycles * rounds_per_cycle(participants.size)
-
-  claim fails == (count > Size.max_items())
-  claim if fails TooManyRounds(error) {
-    error.cycles == cycles and error.rounds_per_cycle == rounds_per_cycle(participants.size)
-  }
-
-  claim if succeeds { result.size == count }
+  claim if fails TooManyRounds(error) { is_too_many(participants.size, cycles, error) }
+  claim if succeeds { result.size == total_rounds(participants.size, cycles) }
   claim terminates
 
   List.filled_by(
@@ -195,14 +195,8 @@ pub fn League.participant_count(self) -> Size { @participants.size }
 
 // Returns every round in order, as `rounds` does.
 pub fn League.rounds(self, cycles: Size = 1) -> List<Round<T>> fails TooManyRounds {
-  spec count = cycles * rounds_per_cycle(@participants.size)
-
-  claim fails == (count > Size.max_items())
-  claim if fails TooManyRounds(error) {
-    error.cycles == cycles and error.rounds_per_cycle == rounds_per_cycle(@participants.size)
-  }
-
-  claim if succeeds { result.size == count }
+  claim if fails TooManyRounds(error) { is_too_many(@participants.size, cycles, error) }
+  claim if succeeds { result.size == total_rounds(@participants.size, cycles) }
   claim if succeeds {
     every index, round in result { identical(@round_at(index), some(round)) }
   }
@@ -224,14 +218,8 @@ pub fn League.round_at(self, index: Size) -> Round<T>? {
 pub fn League.turns(self, position: Size, cycles: Size = 1) -> List<Turn<T>> fails TooManyRounds {
   require position < @participant_count()
 
-  spec count = cycles * rounds_per_cycle(@participants.size)
-
-  claim fails == (count > Size.max_items())
-  claim if fails TooManyRounds(error) {
-    error.cycles == cycles and error.rounds_per_cycle == rounds_per_cycle(@participants.size)
-  }
-
-  claim if succeeds { result.size == count }
+  claim if fails TooManyRounds(error) { is_too_many(@participants.size, cycles, error) }
+  claim if succeeds { result.size == total_rounds(@participants.size, cycles) }
   claim terminates
 
   List.filled_by(round_count(@participants.size, cycles), index => @build_turn(position, index))
@@ -243,14 +231,8 @@ pub fn League.diary(self, position: Size, cycles: Size = 1) -> List<Pairing<T>?>
     fails TooManyRounds {
   require position < @participant_count()
 
-  spec count = cycles * rounds_per_cycle(@participants.size)
-
-  claim fails == (count > Size.max_items())
-  claim if fails TooManyRounds(error) {
-    error.cycles == cycles and error.rounds_per_cycle == rounds_per_cycle(@participants.size)
-  }
-
-  claim if succeeds { result.size == count }
+  claim if fails TooManyRounds(error) { is_too_many(@participants.size, cycles, error) }
+  claim if succeeds { result.size == total_rounds(@participants.size, cycles) }
   claim terminates
 
   List.filled_by(
