@@ -119,9 +119,14 @@ pub spec fn Order.moved(self) -> Int {
   range_list(0, @positions.size).count(place => @positions.get(place) != place)
 }
 
-// Whether two different places are never at home together.
+// Whether two different places are never at home together. This is the spec of
+// `circle.never_clash`. A `proved require` rests on it, so it mustn't call that code.
 pub spec fn are_apart(field: Size, a: Size, b: Size) -> Bool {
-  a != b and a < field and b < field and circle.never_clash(field, min(a, b), max(a, b))
+  low = min(a, b)
+  high = max(a, b)
+  are_the_ends = low == 0 and high == field - 1
+  are_next = high == low + 1 and (field % 2 == 1 or low % 2 == 1)
+  low < high < field and (are_the_ends or are_next)
 }
 
 pub spec fn Order.keeps_apart(self, sharers: [Size]) -> Bool {

@@ -78,12 +78,12 @@ fn Order.pair_all_and_rest(edit self, sharers: [Size], resting: Size) {
   proved require sharing.is_mutual(sharers), sharers.size % 2 == 1
   proved require sharing.shares_with_later(sharers, resting)
 
-  claim @keeps_apart(sharers)
   claim @places[resting] == 0 and @places[sharers[resting]] == sharers.size - 1
   claim every position, sharer in sharers {
     if position < sharer and position != resting { @has_paired(position, sharer) }
   }
 
+  claim @keeps_apart(sharers)
   claim @moved() <= (old self).moved() + 2 * sharing.ground_count(sharers, sharers.size) + 4
 
   // Holding the last two places keeps other grounds out of them, and no pair takes place 0. So the
@@ -93,11 +93,16 @@ fn Order.pair_all_and_rest(edit self, sharers: [Size], resting: Size) {
   @exchange(@places[resting], last - 1)
   proof one_is_paired(self, sharers, resting)
   @pair_all(sharers)
+
+  // This ground was paired already, so it hasn't moved.
+  prove @places[resting] == last - 1 and @places[sharers[resting]] == last
   @exchange(last - 1, 0)
 }
 
 fn Order.opens_at_home(self, position: Size) -> Bool {
   require position < @places.size
+
+  claim result == @opens_at_home_spec(position)
 
   circle.opens_at_home(@places.size, @places[position])
 }
@@ -117,46 +122,28 @@ fn Order.grants(self, asks: [Bool]) -> Bool {
 // Exchanges each asker who's at home with a stand-in, and returns false if one can't be found.
 fn Order.send_away(edit self, sharers: [Size], asks: [Bool]) -> Bool {
   require sharing.are_in_field(sharers), asks.size == sharers.size, @places.size == sharers.size
-  proved require sharing.is_mutual(sharers)
+  proved require sharing.is_mutual(sharers), @is_ready(sharers, asks)
 
-  // This can't be a `proved require`, because it calls the circle's code. An importer's proofs
-  // would then assume that those calls return, and so couldn't rule out a panic.
-  spec was_ready = (old self).is_ready(sharers, asks)
-
-  claim if was_ready { @is_ready(sharers, asks) }
-  claim if was_ready and result { @grants_spec(asks) }
-  claim if was_ready and not result {
+  claim @is_ready(sharers, asks)
+  claim if result { @grants_spec(asks) }
+  claim if not result {
     any position in 0..asks.size { @is_stuck(sharers, asks, position) }
   }
 
-  claim if was_ready {
-    @moved() <= (old self).moved() + 2 * (old self).askers_at_home(asks, asks.size)
-  }
+  claim @moved() <= (old self).moved() + 2 * (old self).askers_at_home(asks, asks.size)
 
   // Each search goes on from where the last one ended, so together they visit the field once.
   var searched: Size = 0
   for position, sharer in sharers {
-    invariant @places.size == sharers.size
-
     // Exchanges leave the two ends alone, and grant each request in turn.
-    invariant if was_ready { @is_ready(sharers, asks) }
-    invariant if was_ready {
-      every done in 0..position { not @is_asker_at_home(asks, done) }
+    invariant @places.size == sharers.size and @is_ready(sharers, asks)
+    invariant every done in 0..position { not @is_asker_at_home(asks, done) }
+    invariant every passed in 0..searched { not @can_stand_in(sharers, asks, passed) }
+    invariant every other in 0..asks.size {
+      if @is_asker_at_home(asks, other) { (old self).is_asker_at_home(asks, other) }
     }
 
-    invariant if was_ready {
-      every passed in 0..searched { not @can_stand_in(sharers, asks, passed) }
-    }
-
-    invariant if was_ready {
-      every other in 0..asks.size {
-        if @is_asker_at_home(asks, other) { (old self).is_asker_at_home(asks, other) }
-      }
-    }
-
-    invariant if was_ready {
-      @moved() <= (old self).moved() + 2 * (old self).askers_at_home(asks, position)
-    }
+    invariant @moved() <= (old self).moved() + 2 * (old self).askers_at_home(asks, position)
 
     if not (asks[position] and @opens_at_home(position)) { continue }
     if sharer != position {
@@ -198,9 +185,10 @@ pub spec fn Order.grants_spec(self, asks: [Bool]) -> Bool {
   every position, has_asked in asks { not (has_asked and @opens_at_home_spec(position)) }
 }
 
-// The spec of `Order.opens_at_home`.
+// The spec of `Order.opens_at_home`. A `proved require` rests on it, so it mustn't call the circle.
 pub spec fn Order.opens_at_home_spec(self, position: Int) -> Bool {
-  0 <= position < @places.size and circle.opens_at_home(@places.size, @places[position])
+  place = @places.get(position) else return false
+  if place == 0 { @places.size % 2 == 0 } else { place % 2 == 1 and place < @places.size - 1 }
 }
 
 // Whether a participant asked, and yet opens at home.
