@@ -40,8 +40,7 @@ fn Order.unchanged(field: Size) -> Order {
   require field <= Size.max_items()
 
   claim result.positions.size == field
-  claim result.moved() == 0
-  claim every place, position in result.positions { position == place }
+    and every place, position in result.positions { position == place }
 
   unchanged = List<Size>.filled_by(field, position => position)
   Order { positions: unchanged, places: unchanged }
