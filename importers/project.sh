@@ -39,7 +39,10 @@ expect_output() {
   expected=$1
   shift
   printed=$("$@") || stop "it failed, after printing: $printed"
-  [ "$printed" = "$expected" ] || stop "it printed: $printed"
+  printf '%s\n' "$expected" >"$work/expected"
+  printf '%s\n' "$printed" >"$work/printed"
+  difference=$(cd "$work" && diff -u expected printed) || stop "its output is wrong
+$difference"
 }
 
 # ship TITLE SOURCE OUTPUT [ARGUMENT...] releases a program and runs it. It does that as the program

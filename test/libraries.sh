@@ -10,21 +10,21 @@ library() {
   for language in "$@"; do release "$name.stet" --lib "$language" -o "dist/$language"; done
 }
 
-# Runs some Python, with the project's wheel imported as `lib`.
+# call NAME CODE runs some Python, with the wheel of the library NAME imported as `lib`.
 call() {
   python3 -m zipfile -e dist/python/*.whl dist/site
-  PYTHONPATH=dist/site python3 -B -c "import stet_$name as lib
+  PYTHONPATH=dist/site python3 -B -c "import stet_$1 as lib
 clubs = ['Leeds', 'York', 'Hull', 'Bath']
-$1"
+$2"
 }
 
 library opener python rust js
-expect_output "Hull v Bath, York v Leeds" call 'print(lib.first_round(clubs, [0]))'
+expect_output "Hull v Bath, York v Leeds" call opener 'print(lib.first_round(clubs, [0]))'
 
 # refusal CALL FIELDS prints the message of the failure that a call raises, and then some of its
 # contents, where the failure is `error`.
 refusal() {
-  call "try: lib.$1
+  call refusals "try: lib.$1
 except lib.Failed as error: print(error); print($2)"
 }
 

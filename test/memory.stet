@@ -136,14 +136,25 @@ data Seed { rank: Int, points: Int, rating: F64 }
 
 fn names(field: Size) -> List<Text> { List.filled_by(field, position => "Club {position}") }
 
-fn main() {
+// A user reported that these calls took more memory than README.md once said. Here they have fewer
+// participants or cycles, which keeps each limit between 80 and 260 MB, so that they're quick.
+fn check_reported_calls() {
+  // In a large field the pairings take the memory, and a name's takes twice what a number's does.
   check(names(3000), for_names, :rounds, cycles: 1)
   check(numbered(3000), for_numbers, :rounds, cycles: 1)
+
+  // The smaller the field, the more the rounds themselves count.
   check(names(20), for_names, :rounds, cycles: 10_000)
   check(numbered(4), for_numbers, :rounds, cycles: 300_000)
   check(numbered(2), for_numbers, :rounds, cycles: 1_000_000)
+
+  // Turns and entries are larger for names too.
   check(names(2), for_names, :turns, cycles: 3_000_000)
   check(names(2), for_names, :diary, cycles: 3_000_000)
+}
+
+fn main() {
+  check_reported_calls()
 
   check_every_shape(for_numbers, numbered)
   check_every_shape(for_names, names)

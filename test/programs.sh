@@ -52,8 +52,27 @@ free, Leeds v Hull, Leeds v Bath
 free, 0 v 2, 0 v 3
 free, Leeds v Hull, Leeds v Bath"
 
-ship "Every call" "$(cat "$package/importers/every_call.stet")" \
-  "$(yes "[3, 2, 2, 3, 6, 2, 2, 3, 3, 6, 2, 2, 3, 3, 3, 3, 3, 3] 2" | head -n 8)"
+every_call_output() {
+  for kind in Text Str Int F64 'Int?' Club Seed Mentor; do
+    cat <<END
+$kind, ordinary: 3 rounds per cycle
+$kind, ordinary: 2 pairings in the last round
+$kind, ordinary: 2 pairings from round_at
+$kind, ordinary: 3 turns
+$kind, sharing: 6 rounds, 2 pairings in the first
+$kind, sharing: 2 pairings from round_at
+$kind, sharing: 3 turns, 3 entries
+$kind, sharing: 3 turns, 3 entries for checked position 3
+$kind, asking: 6 rounds, 2 pairings in the first
+$kind, asking: 2 pairings from round_at
+$kind, asking: 2 pairings in the last round
+$kind, asking: 3 turns, 3 entries
+$kind, asking: 3 turns, 3 entries for checked position 3
+END
+  done
+}
+
+ship "Every call" "$(cat "$package/importers/every_call.stet")" "$(every_call_output)"
 
 ship "A typed position" "$(cat "$package/importers/typed_position.stet")" "\
 There's no club 4
