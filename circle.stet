@@ -43,6 +43,7 @@ pub fn never_clash(field: Size, a: Size, b: Size) -> Bool {
 pub fn counterpart(field: Size, place: Size) -> Size {
   require place < field
 
+  // No caller passes 0, but a user's release can't prove that (AGENTS.md).
   if place == 0 { return field - 1 }
   if place % 2 == 0 { place - 1 } else if place == field - 1 { 0 } else { place + 1 }
 }

@@ -3,8 +3,8 @@
 // A position is an index in the caller's list, and a place is an index in the reordered list, which
 // is the one that the circle method is given.
 //
-// An importer's release only proves a guard again if it follows from a `where`, a `require` or a
-// short claim that stands alone. So sizes and ranges are stated that way, apart from the rules.
+// Some shapes here keep a user's release working. Read "A user's release" in AGENTS.md before you
+// simplify one.
 part request_granting, proofs/order/moves, proofs/order/stuck
 
 import ./circle
@@ -18,8 +18,7 @@ pub type Order { pub readonly positions: List<Size>, pub readonly places: List<S
   claim every place, position in @positions { @places[position] == place }
   claim every position, place in @places { @positions[place] == position }
 
-// `sharers` has each participant's sharer, or the participant itself if it doesn't share. This and
-// `opening_away` aren't `pub`, or each importer's release would prove their `proved require` again.
+// `sharers` has each participant's sharer, or the participant itself if it doesn't share.
 internal fn Order.without_clashes(sharers: [Size]) -> Order {
   require sharing.are_in_field(sharers)
   proved require sharing.is_mutual(sharers)
@@ -119,7 +118,7 @@ pub spec fn Order.moved(self) -> Int {
 }
 
 // Whether two different places are never at home together. This is the spec of
-// `circle.never_clash`. A `proved require` rests on it, so it mustn't call that code.
+// `circle.never_clash`.
 pub spec fn are_apart(field: Size, a: Size, b: Size) -> Bool {
   low = min(a, b)
   high = max(a, b)

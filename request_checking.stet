@@ -9,6 +9,8 @@ pub fn find_askers(field: Size, requests: [Int]) -> List<Bool> fails RefusedRequ
 
   claim succeeds == are_listed(field, requests)
   claim if fails RefusedRequests(error) { is_first_unlisted(field, requests, error) }
+
+  // The size stands alone for a user's release (AGENTS.md).
   claim if succeeds { result.size == field }
   claim if succeeds { holds(result, requests) }
 

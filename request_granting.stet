@@ -4,6 +4,9 @@
 // Of two counterparts, one opens at home and the other away. So once the grounds are paired up, one
 // exchange grants each request: with the asker's sharer, or else with someone who has no sharer and
 // didn't ask.
+//
+// Some shapes here keep a user's release working. Read "A user's release" in AGENTS.md before you
+// simplify one.
 part of order
 
 // `asks` says whether each participant asked to open away. Returns none if no order will do.
@@ -185,7 +188,7 @@ pub spec fn Order.grants_spec(self, asks: [Bool]) -> Bool {
   every position, has_asked in asks { not (has_asked and @opens_at_home_spec(position)) }
 }
 
-// The spec of `Order.opens_at_home`. A `proved require` rests on it, so it mustn't call the circle.
+// The spec of `Order.opens_at_home`.
 pub spec fn Order.opens_at_home_spec(self, position: Int) -> Bool {
   place = @places.get(position) else return false
   if place == 0 { @places.size % 2 == 0 } else { place % 2 == 1 and place < @places.size - 1 }

@@ -4,8 +4,8 @@
 // Participants are told apart by their positions in the list, and are never compared or copied, so
 // they can be of any type. The results borrow them from the list.
 //
-// Each type that a caller sees is declared here. A library for Python or Rust can't pass on a type
-// from a private module, even through an alias.
+// Some shapes here keep a user's release working. Read "A user's release" in AGENTS.md before you
+// simplify one.
 
 pub module
 
@@ -267,8 +267,7 @@ fn round_count(participant_count: Size, cycles: Size) -> Size fails TooManyRound
   fail TooManyRounds { cycles, rounds_per_cycle: length }
 }
 
-// `position_at` says which participant has each place in the order that the circle goes by. This
-// and `build_turn` are inline so that their guards are proved from what each caller knows of it.
+// `position_at` says which participant has each place in the order that the circle goes by.
 inline fn build_round<T>(
   participants: [T],
   index: Size,

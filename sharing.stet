@@ -9,6 +9,8 @@ pub fn find_sharers(field: Size, grounds: [Ground]) -> List<Size> fails FaultyGr
 
   claim succeeds == are_sound(field, grounds, grounds.size)
   claim if fails FaultyGround(error) { is_first_fault(field, grounds, error) }
+
+  // The size and the range stand alone for a user's release (AGENTS.md).
   claim if succeeds { result.size == field and are_in_field(result) }
   claim if succeeds { is_mutual(result) }
   claim if succeeds { holds(result, grounds, grounds.size) }
@@ -49,7 +51,7 @@ pub fn find_sharers(field: Size, grounds: [Ground]) -> List<Size> fails FaultyGr
   sharers
 }
 
-// Whether each sharer is a position in the list. This is the part of `is_mutual` that guards need.
+// Whether each sharer is a position in the list.
 pub fn are_in_field(sharers: [Size]) -> Bool { sharers.all(sharer => sharer < sharers.size) }
 
 // The rest of this file is only for proofs.
