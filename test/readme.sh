@@ -2,27 +2,27 @@
 # Releases each of README.md's examples, and runs it.
 . importers/project.sh
 
-example() {
-  awk -v wanted="$1" '/^```/ { inside = $0 == "```stet" && ++count == wanted; next } inside' \
+# block LANGUAGE NUMBER prints one of README.md's blocks in that language, counting from 1.
+block() {
+  awk -v language="$1" -v wanted="$2" \
+    '/^```/ { inside = $0 == "```" language && ++count == wanted; next } inside' \
     "$package/README.md"
 }
+
+example() { block stet "$1"; }
 
 title=README.md
 [ -z "$(example 4)" ] || stop "it has an example that isn't tried here"
 
-ship "The first example" "$(example 1)" "\
-Round 1: York v Hull
-Round 1: Leeds has a bye
-Round 2: Hull v Leeds
-Round 2: York has a bye
-Round 3: Leeds v York
-Round 3: Hull has a bye
-Round 4: York v Leeds
-Round 4: Hull has a bye
-Round 5: Leeds v Hull
-Round 5: York has a bye
-Round 6: Hull v York
-Round 6: Leeds has a bye"
+# This follows the steps as they're shown, and expects the output that's shown.
+title="The steps from an empty folder"
+cd "$(mktemp -d "$work/XXXXXX")"
+block sh 1 | sed 's/ DIR / "$package" /' >"$work/steps"
+. "$work/steps" >/dev/null
+example 1 >src/main.stet
+expect_output "$(block text 1)" stet run
+
+ship "The first example" "$(example 1)" "$(block text 1)"
 
 ship "Shared grounds" "$(example 2)" "\
 Round 1 at York and Bath's ground: York v Bath
