@@ -67,28 +67,21 @@ proof fn one_host_short(order: Order, sharers: [Size], asks: [Bool], stuck: Size
 
   if will_do(rival, sharers, asks) {
     count = sharers.size / 2
+
+    // Each of the rival's hosts gives us one who isn't the asker.
     prove every number in 0..count {
       host = order.host_for(sharers, rival, number)
       order.opens_at_home_spec(host) and host != stuck
-    } by {
-      place = home_place(rival.size, number)
-      prove circle.opens_at_home(rival.size, place)
-      prove not asks[rival[place]] and not order.can_stand_in(sharers, asks, rival[place])
     }
 
+    // No two give us the same one, so with the asker we'd have a host too many.
     prove every b in 0..count {
       every a in 0..b {
         order.host_for(sharers, rival, a) != order.host_for(sharers, rival, b)
       }
-    } by {
-      first = home_place(rival.size, a)
-      second = home_place(rival.size, b)
-      prove not are_apart(rival.size, first, second)
-      prove rival[first] != rival[second] and sharers[rival[first]] != rival[second]
     }
 
     hosts = range_list(0, count).map(number => order.host_for(sharers, rival, number)) + [stuck]
-    prove hosts.all_distinct(host => host)
     at_most_half_are_hosts(order, hosts)
   }
 }

@@ -27,6 +27,8 @@ proof fn opponents_take_opposite_sides(round: Round<Int>, a: Int, b: Int) {
 
   // Whoever is away has used up its one appearance, so it isn't at home as well.
   count_range(round.pairings, pairing => pairing.away == a)
+
+  // The same goes for the other.
   count_range(round.pairings, pairing => pairing.away == b)
 }
 
